@@ -5,4 +5,4 @@ pub module
 must be proved
 must not panic
 
-part word
+part word, code
