@@ -5,4 +5,6 @@ pub module
 must be proved
 must not panic
 
-part word, code
+import u128 { U128 }
+
+part word, code, code_set

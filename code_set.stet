@@ -1,0 +1,95 @@
+// Sets of codes, as 128-bit masks.
+
+part of dcs
+
+const code_count = 104
+
+// A code's bit is its position in Code.all. The 24 bits above the last code are never set.
+pub type CodeSet { pub readonly mask: U128 } where mask.high < 1 << (code_count - 64)
+
+pub CodeSet is Equal
+
+// Shows a set as its codes in rising order, such as {023, 047}.
+pub CodeSet is Shown {
+  fn text(self) -> Text { "\{{@codes().map(code => "{code}").join(", ")}}" }
+}
+
+// Returns the empty set.
+pub fn CodeSet.new() -> CodeSet {
+  claim every code: Code { not result.has(code) }
+
+  CodeSet { mask: u128.zero }
+}
+
+pub fn CodeSet.of(codes: [Code]) -> CodeSet {
+  claim every code: Code { result.has(code) == codes.has(code) }
+
+  var set = CodeSet()
+  for code in codes { set.add(code) }
+  set
+}
+
+// Returns none if the mask has a bit that stands for no code.
+pub fn CodeSet.from_mask(mask: U128) -> CodeSet? {
+  if mask.high < 1 << (code_count - 64) { CodeSet { mask } } else { none }
+}
+
+pub fn CodeSet.has(self, code: Code) -> Bool { (@mask.shr(Int(code)).low & 1) == 1 }
+
+pub fn CodeSet.add(edit self, code: Code) {
+  claim every other: Code { @has(other) == (other == code or (old self).has(other)) }
+
+  @mask = @mask.bit_or(U128 { low: 1 }.shl(Int(code)))
+}
+
+pub fn CodeSet.union(self, other: CodeSet) -> CodeSet {
+  claim every code: Code { result.has(code) == (@has(code) or other.has(code)) }
+
+  CodeSet { mask: @mask.bit_or(other.mask) }
+}
+
+pub fn CodeSet.intersection(self, other: CodeSet) -> CodeSet {
+  claim every code: Code { result.has(code) == (@has(code) and other.has(code)) }
+
+  CodeSet { mask: @mask.bit_and(other.mask) }
+}
+
+// Returns the standard codes that aren't in the set.
+pub fn CodeSet.complement(self) -> CodeSet {
+  claim every code: Code { result.has(code) != @has(code) }
+
+  CodeSet { mask: @mask.bit_xor(u128.max_value.shr(128 - code_count)) }
+}
+
+// Says whether the two sets share a code.
+pub fn CodeSet.overlaps(self, other: CodeSet) -> Bool {
+  claim result == any code: Code { @has(code) and other.has(code) }
+
+  not @intersection(other).is_empty()
+}
+
+pub fn CodeSet.is_empty(self) -> Bool {
+  claim result == every code: Code { not @has(code) }
+
+  @first() is none
+}
+
+// Returns the set's lowest code.
+pub fn CodeSet.first(self) -> Code? {
+  claim if result is some(code) {
+    @has(code)
+  } else {
+    every code: Code { not @has(code) }
+  }
+
+  if @mask == u128.zero { return none }
+  position = @mask.trailing_zeros()
+  prove (@mask.shr(position).low & 1) == 1 by bits
+  prove Int(Code.all[position]) == position
+  Code.all[position]
+}
+
+pub fn CodeSet.size(self) -> Int { @mask.count_ones() }
+
+// Returns the set's codes in rising order.
+pub fn CodeSet.codes(self) -> List<Code> { Code.all.filter(code => @has(code)) }

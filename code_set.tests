@@ -1,0 +1,49 @@
+fn in_order(codes: Set<Code>) -> List<Code> { codes.keys().sorted_by(code => code.number) }
+
+test "a CodeSet agrees with a Set" (these: List<Code>, those: List<Code>) {
+  a = CodeSet.of(these)
+  b = CodeSet.of(those)
+  plain_a = Set.of(these)
+  plain_b = Set.of(those)
+  expect a.codes() == in_order(plain_a)
+  expect a.size() == plain_a.size
+  expect a.first() == these.min_by(code => code.number)
+  expect a.is_empty() == plain_a.is_empty()
+  expect a.union(b).codes() == in_order(plain_a.union(plain_b))
+  expect a.intersection(b).codes() == in_order(plain_a.intersection(plain_b))
+  expect a.complement().codes() == in_order(Set.of(Code.all).difference(plain_a))
+  expect a.overlaps(b) == plain_a.has_any(plain_b)
+  expect (a == b) == (plain_a == plain_b)
+}
+
+test "each code has a bit of its own" {
+  for position, code in Code.all {
+    set = CodeSet.of([code])
+    expect set.mask == u128.wrap(i128(1) << position)
+    expect set.codes() == [code]
+    expect set.first() == code
+  }
+}
+
+test "the full set has 104 codes" {
+  full = CodeSet().complement()
+  expect full == CodeSet.of(Code.all)
+  expect full.size() == 104
+  expect full.complement().is_empty()
+}
+
+test "a set reads back from its mask" (codes: List<Code>) {
+  set = CodeSet.of(codes)
+  expect CodeSet.from_mask(set.mask) == set
+}
+
+test "a mask is refused exactly when it has a bit past the last code" {
+  for bit in 0..128 {
+    expect (CodeSet.from_mask(U128 { low: 1 }.shl(bit)) is none) == (bit >= 104)
+  }
+}
+
+test "a set is shown in rising order" {
+  expect "{CodeSet.of([Code.d754, Code.d023, Code.d754])}" == `{023, 754}`
+  expect "{CodeSet()}" == `{}`
+}
