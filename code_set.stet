@@ -39,8 +39,10 @@ pub fn CodeSet.has(self, code: Code) -> Bool { (@mask.shr(Int(code)).low & 1) ==
 pub fn CodeSet.add(edit self, code: Code) {
   claim every other: Code { @has(other) == (other == code or (old self).has(other)) }
 
-  @mask = @mask.bit_or(U128 { low: 1 }.shl(Int(code)))
+  @mask = @mask.bit_or(bit_of(code))
 }
+
+fn bit_of(code: Code) -> U128 { U128 { low: 1 }.shl(Int(code)) }
 
 pub fn CodeSet.union(self, other: CodeSet) -> CodeSet {
   claim every code: Code { result.has(code) == (@has(code) or other.has(code)) }
