@@ -7,4 +7,4 @@ must not panic
 
 import u128 { U128 }
 
-part word, code, code_set, alias
+part word, code, code_set, alias, directory
