@@ -11,6 +11,9 @@ pub type Directory {
   claim @groups.size == code_count
   claim every group, members in @groups { lists_group(members, group, @codes) }
 
+// The positions of two neighbors that can open each other's squelch. The first is the lower.
+pub data Pair { first: Size, second: Size }
+
 // Two codes clash exactly when they're in the same group.
 fn group_of(code: Code) -> Size {
   claim result < code_count
@@ -56,6 +59,61 @@ pub fn Directory.clashing_with(self, code: Code) -> [Size] {
   claim is_rising(result)
 
   @groups[group_of(code)]
+}
+
+// Returns each pair of channels whose alias sets share a code, in order of `first` and then
+// `second`. The time goes by the number of channels and pairs, and not by all that might be paired.
+pub fn Directory.flagged_pairs(self) -> List<Pair> {
+  claim every pair in result { is_flagged(@codes, pair) }
+  claim every pair: Pair {
+    if is_flagged(@codes, pair) { result.has(pair) }
+  }
+
+  claim are_in_order(result)
+
+  var pairs = List<Pair>()
+  for first, code in @codes {
+    invariant are_in_order(pairs)
+    invariant every pair: Pair {
+      pairs.has(pair) == (is_flagged(@codes, pair) and pair.first < first)
+    }
+
+    clashing = @clashing_with(code)
+    later = clashing[clashing.partition_point(position => position <= first)..]
+    prove every second: Size {
+      later.has(second) == is_flagged(@codes, Pair { first, second })
+    }
+
+    spec earlier = pairs
+    for at, second in later {
+      invariant are_in_order(pairs)
+      invariant every pair in pairs {
+        pair.first < first or (pair.first == first and at > 0 and pair.second <= later[at - 1])
+      }
+
+      invariant every pair: Pair {
+        pairs.has(pair)
+          == (earlier.has(pair) or (pair.first == first and later[..at].has(pair.second)))
+      }
+
+      pairs.push(Pair { first, second })
+    }
+  }
+
+  pairs
+}
+
+pub spec fn is_flagged(codes: [Code], pair: Pair) -> Bool {
+  pair.first < pair.second < codes.size and codes[pair.first].clashes_with(codes[pair.second])
+}
+
+// The order is strict, so no pair is there twice.
+pub spec fn are_in_order(pairs: [Pair]) -> Bool {
+  every j in 0..pairs.size {
+    every i in 0..j {
+      (pairs[i].first, pairs[i].second) < (pairs[j].first, pairs[j].second)
+    }
+  }
 }
 
 spec fn lists_group(members: [Size], group: Int, codes: [Code]) -> Bool {
