@@ -21,7 +21,7 @@ fn find_aliases(code: Code) -> CodeSet {
 pub fn Code.aliases(self) -> CodeSet {
   claim every code: Code { result.has(code) == (code == self or code == @inverse()) }
 
-  prove alias_sets[Int(self)].mask == bit_of(self).bit_or(bit_of(@inverse())) by { cases self }
+  prove alias_sets[Int(self)].mask == bit_of(self).bit_or(bit_of(@inverse()))
   alias_sets[Int(self)]
 }
 

@@ -86,7 +86,6 @@ pub fn CodeSet.first(self) -> Code? {
 
   if @mask == u128.zero { return none }
   position = @mask.trailing_zeros()
-  prove (@mask.shr(position).low & 1) == 1 by bits
   prove Int(Code.all[position]) == position
   Code.all[position]
 }

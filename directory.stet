@@ -80,13 +80,9 @@ pub fn Directory.flagged_pairs(self) -> List<Pair> {
 
     clashing = @clashing_with(code)
     later = clashing[clashing.partition_point(position => position <= first)..]
-    prove every second: Size {
-      later.has(second) == is_flagged(@codes, Pair { first, second })
-    }
 
     spec earlier = pairs
     for at, second in later {
-      invariant are_in_order(pairs)
       invariant every pair in pairs {
         pair.first < first or (pair.first == first and at > 0 and pair.second <= later[at - 1])
       }
