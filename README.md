@@ -1,3 +1,50 @@
 # dcs
 
-A Stet package that finds which of the 104 standard digital squelch (DCS) codes can open each other's squelch.
+A Stet package that finds which of the 104 standard digital squelch (DCS) codes can open each other's squelch. A radio sends its code as a 23-bit word, over and over, so a receiver may see that word rotated, or inverted if its polarity is the opposite. The codes that it could then be taken for are its *aliases*. They come in 52 pairs, such as 023 and 047.
+
+Add the package to your project with `stet add PATH/TO/THIS/FOLDER radio/dcs`, and then:
+
+```stet
+import radio/dcs { Code, Directory }
+
+fn main() {
+  Console.print("{Code.d023.aliases()}")  // {023, 047}
+
+  directory = Directory.of([:d023, :d114, :d047])
+  for pair in directory.flagged_pairs() {
+    Console.print("channels {pair.first} and {pair.second} clash")  // channels 0 and 2 clash
+  }
+}
+```
+
+All the channels of a directory count as neighbors, and each is known by its position. demo/main.stet reads codes from text, names the channels that clash and suggests a free code. Build it with `stet build demo/main.stet -o tmp/demo`, and run `tmp/demo`.
+
+| Call | What it does |
+|-|-|
+| `Code.d023`, `Code.all` | Name one standard code, or list them all. |
+| `Code.parse("023")`, `Code.from_number(0o23)` | Return a code, or none if it isn't standard. Codes are octal. |
+| `code.aliases()`, `code.inverse()` | Return its alias set, or the one other code in that set. |
+| `code.clashes_with(other)` | Says whether their alias sets share a code. |
+| `Directory.of(codes)`, `Directory()`, `directory.add(code)` | Build a directory. |
+| `directory.flagged_pairs()` | Lists each pair of channels that clash, in order of position. |
+| `directory.clashing_with(code)` | Returns the channels that a code clashes with, in constant time. |
+| `CodeSet.of(codes)`, `CodeSet()` | Make a set, which has `has`, `add`, `union`, `intersection`, `complement`, `overlaps`, `is_empty`, `size`, `first` and `codes`. |
+| `set.mask`, `CodeSet.from_mask(mask)` | Convert to and from 128 bits. A code's bit is its position in `Code.all`. |
+| `code.word()`, `decode(word)` | Convert between a code and its exact word. |
+| `rotate(word, places)`, `invert(word)` | Rotate a word toward bit 0, or flip its 23 bits. |
+
+Listing the pairs of 10,000 random channels takes about 5 ms (bench/main.stet). But about one pair in 52 clashes, so 100,000 channels have 96 million, which take 0.4 s and 1.5 GB. At that size, call `clashing_with` for one channel at a time.
+
+## What's proved
+- Every code's alias set contains that code, and if one code aliases another then the second aliases the first.
+- A code's alias set has exactly the codes whose words are a rotation of its own, inverted or not. The build tries every pair of codes.
+- A rotation moves each bit to the right place, and never sets a bit above bit 22.
+- Two channels are flagged exactly when their alias sets share a code, which is exactly when one aliases the other. Each pair is listed once, in order. `clashing_with` finds just the channels that clash, too.
+- A set's `add`, `union`, `intersection`, `complement`, `overlaps` and `is_empty` agree with its `has`.
+- No call panics, though one can run out of memory. A `Word` is checked for 23 bits where the caller makes it, so use `Word.of(number)` for outside input.
+
+## What's only tested
+- That each code has the right Golay word, and that `decode`, `parse`, `from_number` and printing are right. These are tried on all 104 codes.
+- A set's `size`, `codes` and masks, and that `first` is its lowest code, against a plain Set.
+
+The list of codes hasn't been compared with a copy of the standard (see NOTES.md).
