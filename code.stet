@@ -122,7 +122,16 @@ const codes_by_number: List<Code?> =
   List.filled_by(number_mask + 1, number => Code.all.first_where(code => code.number == number))
 
 // Returns the standard code with this number, if there is one. The code 023 is 0o23, and not 23.
-pub fn Code.from_number(number: Int) -> Code? { try codes_by_number.get(number) }
+pub fn Code.from_number(number: Int) -> Code? {
+  claim every code: Code { (result == code) == (code.number == number) }
+
+  prove every code: Code { codes_by_number[code.number] == code }
+  prove every at, entry in codes_by_number {
+    if entry is some(code) { code.number == at }
+  }
+
+  try codes_by_number.get(number)
+}
 
 // Reads a standard code's octal digits. Leading zeros are optional, since spreadsheets drop them.
 pub fn Code.parse(text: Str) -> Code? { Code.from_number(try Int.of(try text.parse_digits(8))) }
@@ -157,6 +166,8 @@ fn check_bits(data: u32) -> u32 {
 
 // Returns the standard code that has exactly this word. It doesn't rotate, invert or correct it.
 pub fn decode(word: Word) -> Code? {
+  claim every code: Code { (result == code) == (code.word() == word) }
+
   code = try Code.from_number(word & number_mask)
   if code.word() == word { code } else { none }
 }

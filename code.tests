@@ -28,6 +28,16 @@ test "other numbers are refused" {
   expect Code.from_number(each(Int.min_value(), Int.max_value())) is none
 }
 
+test "a number doesn't wrap round to a code" {
+  expect Code.from_number(0o10023) is none
+  for code in Code.all {
+    for bit in 9..63 {
+      expect Code.from_number(Int(code.number) + (1 << bit)) is none
+      expect Code.from_number(Int(code.number) - (1 << bit)) is none
+    }
+  }
+}
+
 test "known words" {
   expect Code.d023.word() == 0b11101100011_100_000010011
   expect Code.d025.word() == 0b11010110111_100_000010101
@@ -55,6 +65,13 @@ test "a word decodes as its code, and not with a bit wrong" {
     expect decode(code.word()) == code
     for bit in 0..23 { expect decode(code.word() ^ (u32(1) << bit)) is none }
   }
+}
+
+test "a code's number doesn't decode under any other marker or check bits" {
+  for code in Code.all { expect decode(code.word() ^ 0x7f_fe00) is none }
+
+  words = List.filled_by(1 << 14, high => u32(high << 9) | Code.d023.number)
+  expect words.filter(word => decode(word) is not none) == [0x76_3813]
 }
 
 test "a valid word of a code that isn't standard doesn't decode" {
