@@ -134,7 +134,15 @@ pub fn Code.from_number(number: Int) -> Code? {
 }
 
 // Reads a standard code's octal digits. Leading zeros are optional, since spreadsheets drop them.
-pub fn Code.parse(text: Str) -> Code? { Code.from_number(try Int.of(try text.parse_digits(8))) }
+pub fn Code.parse(text: Str) -> Code? {
+  claim every code: Code { (result == code) == spells_in_octal(text, code.number) }
+
+  Code.from_number(try Int.of(try text.parse_digits(8)))
+}
+
+pub spec fn spells_in_octal(text: [u8], number: Int) -> Bool {
+  (every digit in text { '0' <= digit <= '7' }) and value_of_digits(text, 8) == number
+}
 
 // Bits 9 to 11 of every word are these, which is how a receiver finds the number.
 const marker: u32 = 0b100 << 9

@@ -16,6 +16,20 @@ test "a code reads back from its text and from its number" {
 
 test "leading zeros are optional" { expect Code.parse(each("23", "023", "0023")) == Code.d023 }
 
+test "there may be any number of leading zeros" {
+  zeros = "0".repeat(each(2, 5, 30, 10_000))
+  for code in Code.all { expect Code.parse("{zeros}{code}") == code }
+  expect Code.parse(zeros) is none
+}
+
+test "a code's digits are refused with any other character before or after them" {
+  for byte in 0..128 {
+    extra = Char(u8(byte))
+    expect (Code.parse("{extra}023") is none) == (extra != '0')
+    expect Code.parse("023{extra}") is none
+  }
+}
+
 test "other text is refused" {
   text = each("", "024", "000", "777", "1023", "19", "028", "-23", "+23", " 023", "D023N", "023I")
   expect Code.parse(text) is none
@@ -30,6 +44,8 @@ test "other numbers are refused" {
 
 test "a number doesn't wrap round to a code" {
   expect Code.from_number(0o10023) is none
+  expect Code.parse("10023") is none
+  expect Code.parse("2000000000000000000023") is none  // This is 2^64 + 0o23.
   for code in Code.all {
     for bit in 9..63 {
       expect Code.from_number(Int(code.number) + (1 << bit)) is none
