@@ -31,10 +31,26 @@ pub fn CodeSet.of(codes: [Code]) -> CodeSet {
 
 // Returns none if the mask has a bit that stands for no code.
 pub fn CodeSet.from_mask(mask: U128) -> CodeSet? {
+  claim (result is none) == any bit in 104..128 { has_bit128(mask, bit) }
+  claim if result is some(set) { set.mask == mask }
+
   if mask.high < 1 << (code_count - 64) { CodeSet { mask } } else { none }
 }
 
-pub fn CodeSet.has(self, code: Code) -> Bool { (@mask.shr(Int(code)).low & 1) == 1 }
+// A set that was saved as its mask is never refused or changed when it's read back.
+pub proof fn a_set_reads_back_from_its_mask(set: CodeSet) {
+  claim CodeSet.from_mask(set.mask) == set
+}
+
+pub fn CodeSet.has(self, code: Code) -> Bool {
+  claim result == has_bit128(@mask, Int(code))
+
+  (@mask.shr(Int(code)).low & 1) == 1
+}
+
+pub spec fn has_bit128(mask: U128, bit: Int) -> Bool {
+  has_bit(mask.low, bit) or has_bit(mask.high, bit - 64)
+}
 
 pub fn CodeSet.add(edit self, code: Code) {
   claim every other: Code { @has(other) == (other == code or (old self).has(other)) }

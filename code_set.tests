@@ -43,6 +43,20 @@ test "a mask is refused exactly when it has a bit past the last code" {
   }
 }
 
+test "a stray bit is refused whatever other bits are set" (codes: List<Code>) {
+  for bit in 104..128 {
+    stray = U128 { low: 1 }.shl(bit)
+    expect CodeSet.from_mask(CodeSet.of(codes).mask.bit_or(stray)) is none
+  }
+}
+
+test "the full set's mask is the largest that's accepted" {
+  largest = U128 { high: 0xff_ffff_ffff, low: 0xffff_ffff_ffff_ffff }
+  expect CodeSet.from_mask(largest) == CodeSet.of(Code.all)
+  expect CodeSet.from_mask(U128 { high: 0x100_0000_0000, low: 1 }) is none
+  expect CodeSet.from_mask(u128.max_value) is none
+}
+
 test "a set is shown in rising order" {
   expect "{CodeSet.of([Code.d754, Code.d023, Code.d754])}" == `{023, 754}`
   expect "{CodeSet()}" == `{}`
