@@ -95,7 +95,9 @@ pub fn CodeSet.is_empty(self) -> Bool {
 // Returns the set's lowest code.
 pub fn CodeSet.first(self) -> Code? {
   claim if result is some(code) {
-    @has(code)
+    @has(code) and every other: Code {
+      if @has(other) { code.number <= other.number }
+    }
   } else {
     every code: Code { not @has(code) }
   }
@@ -103,10 +105,35 @@ pub fn CodeSet.first(self) -> Code? {
   if @mask == u128.zero { return none }
   position = @mask.trailing_zeros()
   prove Int(Code.all[position]) == position
+  prove every other: Code {
+    if @has(other) { position <= Int(other) }
+  }
+
+  proof codes_are_in_order()
   Code.all[position]
 }
 
-pub fn CodeSet.size(self) -> Int { @mask.count_ones() }
+pub fn CodeSet.size(self) -> Int {
+  claim result == Code.all.count(code => @has(code))
+
+  proof each_bit_counts_one_code(self)
+  @mask.count_ones()
+}
 
 // Returns the set's codes in rising order.
-pub fn CodeSet.codes(self) -> List<Code> { Code.all.filter(code => @has(code)) }
+pub fn CodeSet.codes(self) -> List<Code> {
+  claim every code: Code { result.has(code) == @has(code) }
+  claim every j in 0..result.size {
+    every i in 0..j { result[i].number < result[j].number }
+  }
+
+  proof codes_are_in_order()
+  Code.all.filter(code => @has(code))
+}
+
+pub proof fn sets_with_the_same_codes_are_equal(a: CodeSet, b: CodeSet) {
+  claim (a == b) == every code: Code { a.has(code) == b.has(code) }
+
+  codes_are_in_order()
+  prove if a != b { not CodeSet { mask: a.mask.bit_xor(b.mask) }.is_empty() }
+}

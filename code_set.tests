@@ -61,3 +61,15 @@ test "a set is shown in rising order" {
   expect "{CodeSet.of([Code.d754, Code.d023, Code.d754])}" == `{023, 754}`
   expect "{CodeSet()}" == `{}`
 }
+
+// The generated lists above are mostly short, so this goes through every size.
+test "a set of any size is counted, listed and shown in full" {
+  for start in 0..=104 {
+    codes = Code.all[start..]
+    set = CodeSet.of(codes.reversed())
+    expect set.size() == 104 - start
+    expect set.codes() == codes
+    expect set.first() == codes.first()
+    expect "{set}" == `{` + codes.map(code => code.name.trim_prefix("d")).join(", ") + `}`
+  }
+}

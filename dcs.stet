@@ -8,3 +8,4 @@ must not panic
 import u128 { U128 }
 
 part word, code, code_set, alias, directory
+part proofs/code_set
