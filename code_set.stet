@@ -104,11 +104,6 @@ pub fn CodeSet.first(self) -> Code? {
 
   if @mask == u128.zero { return none }
   position = @mask.trailing_zeros()
-  prove Int(Code.all[position]) == position
-  prove every other: Code {
-    if @has(other) { position <= Int(other) }
-  }
-
   proof codes_are_in_order()
   Code.all[position]
 }
@@ -134,6 +129,6 @@ pub fn CodeSet.codes(self) -> List<Code> {
 pub proof fn sets_with_the_same_codes_are_equal(a: CodeSet, b: CodeSet) {
   claim (a == b) == every code: Code { a.has(code) == b.has(code) }
 
-  codes_are_in_order()
+  // Two masks that differ do so in some code's bit, since neither has a stray one.
   prove if a != b { not CodeSet { mask: a.mask.bit_xor(b.mask) }.is_empty() }
 }

@@ -74,6 +74,7 @@ pub fn Directory.flagged_pairs(self) -> List<Pair> {
 
   var pairs = List<Pair>()
   for first, code in @codes {
+    // The list has the pairs of every earlier channel, in order.
     invariant are_in_order(pairs)
     invariant every pair: Pair {
       pairs.has(pair) == (is_flagged(@codes, pair) and pair.first < first)

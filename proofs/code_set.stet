@@ -13,21 +13,17 @@ proof fn codes_are_in_order() {
 proof fn each_bit_counts_one_code(set: CodeSet) {
   claim set.mask.count_ones() == Code.all.count(code => set.has(code))
 
-  codes_are_in_order()
   counts_its_bits(set.mask)
   counts_the_codes_below(set, 104)
-  prove Code.all[..104] == Code.all
   prove every bit in 104..128 { not has_bit128(set.mask, bit) }
   prove range_list(104, 128).count(bit => has_bit128(set.mask, bit)) == 0
-  prove range_list(0, 128).count(bit => has_bit128(set.mask, bit))
-    == range_list(0, 104).count(bit => has_bit128(set.mask, bit))
 }
 
 proof fn counts_its_bits(mask: U128) {
   claim mask.count_ones() == range_list(0, 128).count(bit => has_bit128(mask, bit))
 
-  counts_its_bits64(mask.low)
-  counts_its_bits64(mask.high)
+  counts_its_bits64(mask.low)   // This half has bits 0 to 63.
+  counts_its_bits64(mask.high)  // This one has bits 64 to 127.
   prove range_list(0, 64).count(bit => has_bit128(mask, bit))
     == range_list(0, 64).count(bit => has_bit(mask.low, bit))
   prove range_list(64, 128).count(bit => has_bit128(mask, bit))
