@@ -11,9 +11,11 @@
 3. If one code aliases another, then the second aliases the first.
 4. A rotation of a 23-bit word never sets a bit above bit 22.
 5. Two neighbors are flagged exactly when their alias sets share a code.
+6. A number, a text or a word gives a code exactly when it's that code's own. Nothing wraps round or is corrected into a code.
+7. A mask is refused exactly when it has a bit that stands for no code. Any other mask is kept as it is.
 
 ## Other rules
 - Two neighbors with the same code are flagged, since their alias sets are the same. A channel is never paired with itself, but `clashing_with` a channel's own code includes that channel.
 - An alias set has only standard codes. 023 also rotates into 340 and 766, which are left out.
 - An alias is an exact match. A receiver that corrects wrong bits isn't modeled.
-- A code's text is octal digits alone, and its leading zeros are optional. Spaces, signs and a radio's "D023N" or "D023I" are refused. Polarity isn't recorded, so a clash is flagged whichever polarity each channel uses.
+- A code's text is octal digits alone, and it may have any number of leading zeros, or none. Spaces, signs and a radio's "D023N" or "D023I" are refused. Polarity isn't recorded, so a clash is flagged whichever polarity each channel uses.

@@ -37,14 +37,23 @@ Listing the pairs of 10,000 random channels takes about 5 ms (bench/main.stet). 
 
 ## What's proved
 - Every code's alias set contains that code, and if one code aliases another then the second aliases the first.
-- A code's alias set has exactly the codes whose words are a rotation of its own, inverted or not. The build tries every pair of codes.
-- A rotation moves each bit to the right place, and never sets a bit above bit 22.
-- Two channels are flagged exactly when their alias sets share a code, which is exactly when one aliases the other. Each pair is listed once, in order. `clashing_with` finds just the channels that clash, too.
-- A set's `add`, `union`, `intersection`, `complement`, `overlaps` and `is_empty` agree with its `has`.
-- No call panics, though one can run out of memory. A `Word` is checked for 23 bits where the caller makes it, so use `Word.of(number)` for outside input.
+- A code's alias set has exactly the codes whose words are a rotation of its own, inverted or not. The build tries every pair of codes. `inverse` returns the set's one other code.
+- A rotation moves each bit to the right place, and never sets a bit above bit 22. `invert` flips all 23 bits.
+- Two channels are flagged exactly when their alias sets share a code, which is exactly when one aliases the other. Each pair is listed once, in order. `clashing_with` finds just the channels that clash, too, in a number of steps that doesn't grow with the directory.
+- `from_number` returns a code for its own number and for no other Int, and `decode` for its own word and no other.
+- `parse` returns a code exactly when the text is all octal digits, and they spell its number. There may be any number of leading zeros.
+- A set has a code exactly when that code's bit is set in its mask. `from_mask` refuses just the masks that have any of bits 104 to 127, and keeps every other one as it is, so any set reads back from its mask.
+- A set's `of`, `add`, `union`, `intersection`, `complement`, `overlaps`, `is_empty`, `size` and `==` agree with its `has`. `codes` lists each of its codes once, in rising order, and `first` is the lowest.
+- Every call ends, and none panics, though one can run out of memory.
+
+The proofs take the list of codes and `code.word()` as given, so they'd still hold if a code or its word were wrong. They also assume the claims of Stet's standard library.
 
 ## What's only tested
-- That each code has the right Golay word, and that `decode`, `parse`, `from_number` and printing are right. These are tried on all 104 codes.
-- A set's `size`, `codes` and masks, and that `first` is its lowest code, against a plain Set.
+- That the list has the 104 codes that the tests spell out, and that each has the right Golay word and prints as its three digits. These are tried on all 104 codes.
+- How a set is printed, which is tried on a set of each size.
+- That a directory of a million channels works (test/large.stet). The times above are only measured.
 
 The list of codes hasn't been compared with a copy of the standard (see NOTES.md).
+
+## What's checked at run time
+A `Word` is checked for 23 bits where the caller makes it, and a larger number panics there. So use `Word.of(number)` for outside input, which returns none instead.
