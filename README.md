@@ -39,7 +39,7 @@ Listing the pairs of 10,000 random channels takes about 5 ms (bench/main.stet). 
 - Every code's alias set contains that code, and if one code aliases another then the second aliases the first.
 - A code's alias set has exactly the codes whose words are a rotation of its own, inverted or not. The build tries every pair of codes. `inverse` returns the set's one other code.
 - A rotation moves each bit to the right place, and never sets a bit above bit 22. `invert` flips all 23 bits.
-- Two channels are flagged exactly when their alias sets share a code, which is exactly when one aliases the other. Each pair is listed once, in order. `clashing_with` finds just the channels that clash, too, in a number of steps that doesn't grow with the directory.
+- Two channels are flagged exactly when their alias sets share a code, which is exactly when one aliases the other. Each pair is listed once, in order. `clashing_with` finds just the channels that clash, too.
 - `from_number` returns a code for its own number and for no other Int, and `decode` for its own word and no other.
 - `parse` returns a code exactly when the text is all octal digits, and they spell its number. There may be any number of leading zeros.
 - A set has a code exactly when that code's bit is set in its mask. `from_mask` refuses just the masks that have any of bits 104 to 127, and keeps every other one as it is, so any set reads back from its mask.
@@ -51,7 +51,7 @@ The proofs take the list of codes and `code.word()` as given, so they'd still ho
 ## What's only tested
 - That the list has the 104 codes that the tests spell out, and that each has the right Golay word and prints as its three digits. These are tried on all 104 codes.
 - How a set is printed, which is tried on a set of each size.
-- That a directory of a million channels works (test/large.stet). The times above are only measured.
+- That a directory of a million channels works, and that its lookups stay fast (test/large.stet). The times above are only measured.
 
 The list of codes hasn't been compared with a copy of the standard (see NOTES.md).
 

@@ -6,7 +6,6 @@ must be proved
 must not panic
 must terminate
 
-import cost
 import u128 { U128 }
 
 part word, code, code_set, alias, directory

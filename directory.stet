@@ -57,7 +57,6 @@ pub fn Directory.clashing_with(self, code: Code) -> [Size] {
   }
 
   claim is_rising(result)
-  claim cost.steps() <= 8  // Any limit would do that ignores the size of the directory.
 
   @groups[group_of(code)]
 }

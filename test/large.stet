@@ -21,4 +21,12 @@ fn main() {
   // This has too many pairs to list, but lookups still work.
   huge = directory_of(1_040_000, 104)
   check(Code.all.all(code => huge.clashing_with(code).size == 20_000), "lookups among a million")
+
+  // A lookup for each channel takes a fraction of a second in all. If each one searched the
+  // directory, they'd take minutes.
+  started = Clock.monotonic()
+  for code in huge.codes {
+    check(huge.clashing_with(code).size == 20_000, "a repeated lookup")
+    check(Clock.monotonic() - started < 20s, "the time for a million lookups")
+  }
 }
