@@ -50,7 +50,7 @@ The proofs take the list of codes and `code.word()` as given, so they'd still ho
 
 ## What's only tested
 - That the list has the 104 codes that the tests spell out, and that each has the right Golay word and prints as its three digits. These are tried on all 104 codes.
-- How a set is printed, which is tried on a set of each size.
+- How a set is printed, which is tried on a set of each size and on generated sets.
 - That a directory of a million channels works, and that its lookups stay fast (test/large.stet). The times above are only measured.
 
 The list of codes hasn't been compared with a copy of the standard (see NOTES.md).

@@ -73,3 +73,11 @@ test "a set of any size is counted, listed and shown in full" {
     expect "{set}" == `{` + codes.map(code => code.name.trim_prefix("d")).join(", ") + `}`
   }
 }
+
+// Those sets all run up to the last code. These have gaps anywhere, in both halves of the mask.
+test "any set is shown as the codes of its mask's bits" (high: u64, low: u64) {
+  mask = U128 { high: high >> 24, low }
+  set = CodeSet.from_mask(mask) else panic("this has 104 bits")
+  codes = Code.all.filter(code => mask.shr(Int(code)).low % 2 == 1)
+  expect "{set}" == `{` + codes.map(code => code.name.trim_prefix("d")).join(", ") + `}`
+}
