@@ -33,7 +33,9 @@ All the channels of a directory count as neighbors, and each is known by its pos
 | `code.word()`, `decode(word)` | Convert between a code and its exact word. |
 | `rotate(word, places)`, `invert(word)` | Rotate a word toward bit 0, or flip its 23 bits. |
 
-Listing the pairs of 10,000 random channels takes about 5 ms (bench/main.stet). But about one pair in 52 clashes, so 100,000 channels have 96 million, which take 0.4 s and 1.5 GB. At that size, call `clashing_with` for one channel at a time.
+Use `Code.parse` for a code from a file or a person, and don't read it as a decimal number first. `Code.from_number(25)` is the code 031, and not 025.
+
+Listing the pairs of 10,000 random channels takes about 5 ms (bench/main.stet). But about one pair in 52 clashes, so 100,000 random channels have 96 million, which take 0.4 s and 1.5 GB. If they all use one code, just 20,000 channels take 3.2 GB. At those sizes, call `clashing_with` for one channel at a time.
 
 ## What's proved
 - Every code's alias set contains that code, and if one code aliases another then the second aliases the first.
@@ -44,7 +46,7 @@ Listing the pairs of 10,000 random channels takes about 5 ms (bench/main.stet). 
 - `parse` returns a code exactly when the text is all octal digits, and they spell its number. There may be any number of leading zeros.
 - A set has a code exactly when that code's bit is set in its mask. `from_mask` refuses just the masks that have any of bits 104 to 127, and keeps every other one as it is, so any set reads back from its mask.
 - A set's `of`, `add`, `union`, `intersection`, `complement`, `overlaps`, `is_empty`, `size` and `==` agree with its `has`. `codes` lists each of its codes once, in rising order, and `first` is the lowest.
-- Every call ends, and none panics, though one can run out of memory.
+- Every call ends, and none panics once it has its arguments (see the check on a `Word`, below). A call can still run out of memory.
 
 The proofs take the list of codes and `code.word()` as given, so they'd still hold if a code or its word were wrong. They also assume the claims of Stet's standard library.
 
@@ -56,4 +58,4 @@ The proofs take the list of codes and `code.word()` as given, so they'd still ho
 The list of codes hasn't been compared with a copy of the standard (see NOTES.md).
 
 ## What's checked at run time
-A `Word` is checked for 23 bits where the caller makes it, and a larger number panics there. So use `Word.of(number)` for outside input, which returns none instead.
+A `Word` is checked for 23 bits where the caller makes it, and a larger number panics there. That includes passing a plain `u32` to `decode`, `rotate` or `invert`, which compiles. So use `Word.of(number)` for outside input, which returns none instead.
