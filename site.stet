@@ -1,0 +1,61 @@
+// Where a channel is, on the dial and on the globe.
+
+part of dcs
+
+type Frequency = Int where 1 <= it <= 100_000_000_000
+type Width = Int where 1 <= it <= 1_000_000
+type Latitude = Int where -90_000_000 <= it <= 90_000_000
+type Longitude = Int where -180_000_000 <= it <= 180_000_000
+type Reach = Int where 1 <= it <= 1_000_000
+
+// The frequency and width are in hertz, and the reach is in meters. The latitude and longitude are
+// in millionths of a degree, with north and east positive.
+pub type Site {
+  pub readonly frequency: Frequency,
+  pub readonly width: Width,
+  pub readonly latitude: Latitude,
+  pub readonly longitude: Longitude,
+  pub readonly reach: Reach,
+}
+
+pub Site is Equal
+
+// Names the first of a site's numbers that's out of range.
+pub type SiteError = frequency | width | latitude | longitude | reach
+
+pub SiteError is Shown {
+  fn text(self) -> Text { "the site's {@name} is out of range" }
+}
+
+pub fn Site.new(frequency: Int, width: Int, latitude: Int, longitude: Int, reach: Int) -> Site
+    fails SiteError {
+  claim if not 1 <= frequency <= 100_000_000_000 {
+    fails :frequency
+  } else if not 1 <= width <= 1_000_000 {
+    fails :width
+  } else if not -90_000_000 <= latitude <= 90_000_000 {
+    fails :latitude
+  } else if not -180_000_000 <= longitude <= 180_000_000 {
+    fails :longitude
+  } else if not 1 <= reach <= 1_000_000 {
+    fails :reach
+  } else {
+    succeeds
+  }
+
+  claim if succeeds {
+    result.frequency == frequency
+      and result.width == width
+      and result.reach == reach
+      and result.latitude == latitude
+      and result.longitude == longitude
+  }
+
+  Site {
+    frequency: Frequency.of(frequency) else fail :frequency,
+    width: Width.of(width) else fail :width,
+    latitude: Latitude.of(latitude) else fail :latitude,
+    longitude: Longitude.of(longitude) else fail :longitude,
+    reach: Reach.of(reach) else fail :reach,
+  }
+}
