@@ -16,6 +16,7 @@ pub type Site {
   pub readonly latitude: Latitude,
   pub readonly longitude: Longitude,
   pub readonly reach: Reach,
+  point: Point,
 }
 
 pub Site is Equal
@@ -51,11 +52,40 @@ pub fn Site.new(frequency: Int, width: Int, latitude: Int, longitude: Int, reach
       and result.longitude == longitude
   }
 
+  valid_frequency = Frequency.of(frequency) else fail :frequency
+  valid_width = Width.of(width) else fail :width
+  valid_latitude = Latitude.of(latitude) else fail :latitude
+  valid_longitude = Longitude.of(longitude) else fail :longitude
+  valid_reach = Reach.of(reach) else fail :reach
   Site {
-    frequency: Frequency.of(frequency) else fail :frequency,
-    width: Width.of(width) else fail :width,
-    latitude: Latitude.of(latitude) else fail :latitude,
-    longitude: Longitude.of(longitude) else fail :longitude,
-    reach: Reach.of(reach) else fail :reach,
+    frequency: valid_frequency,
+    width: valid_width,
+    latitude: valid_latitude,
+    longitude: valid_longitude,
+    reach: valid_reach,
+    point: Point(valid_latitude, valid_longitude),
   }
+}
+
+// Says whether the two bands overlap, and the two reaches meet.
+fn Site.is_neighbor_of(self, other: Site) -> Bool {
+  2 * (@frequency - other.frequency).abs() < @width + other.width
+    and @point.is_within(@reach + other.reach, other.point)
+}
+
+// A channel with no site is everyone's neighbor.
+pub spec fn are_neighbors(a: Site?, b: Site?) -> Bool {
+  if a is some(one) and b is some(other) { one.is_neighbor_of(other) } else { true }
+}
+
+pub proof fn being_neighbors_is_symmetric(a: Site?, b: Site?) {
+  claim are_neighbors(a, b) == are_neighbors(b, a)
+}
+
+// Bands that are apart, or only touch, never make neighbors.
+pub proof fn neighbors_have_overlapping_bands(a: Site, b: Site) {
+  spec a_ends_first = 2 * a.frequency + a.width <= 2 * b.frequency - b.width
+  spec b_ends_first = 2 * b.frequency + b.width <= 2 * a.frequency - a.width
+
+  claim if are_neighbors(a, b) { not a_ends_first and not b_ends_first }
 }

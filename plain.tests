@@ -1,0 +1,24 @@
+// Slow, plain versions of the rules, which the tests compare the package with. They're written from
+// the requirements' words, and see only what a caller sees.
+import ./dcs { Site }
+
+// The site of the examples: 146.94 MHz and 12.5 kHz wide, at 40 N 105 W, with a reach of 50 km.
+pub fn usual_site(
+  frequency: Int = 146_940_000,
+  width: Int = 12_500,
+  latitude: Int = 40_000_000,
+  longitude: Int = -105_000_000,
+  reach: Int = 50_000,
+) -> Site {
+  Site(frequency, width, latitude, longitude, reach) catch problem { panic("{problem}") }
+}
+
+fn radians(millionths: Int) -> F64 { (F64(millionths) / 1e6).to_radians() }
+
+// Returns the great-circle distance in meters, by the haversine formula.
+pub fn distance(a: Site, b: Site) -> F64 {
+  north = (radians(a.latitude - b.latitude) / 2.0).sin()
+  east = (radians(a.longitude - b.longitude) / 2.0).sin()
+  haversine = north * north + radians(a.latitude).cos() * radians(b.latitude).cos() * east * east
+  2.0 * 6_371_000.0 * min(haversine, 1.0).sqrt().asin()
+}
