@@ -1,4 +1,4 @@
-// A directory of channels that are all neighbors of one another.
+// A directory of channels, each with a code and perhaps a site.
 
 part of dcs
 
@@ -7,12 +7,20 @@ pub type Directory {
   pub readonly codes: List<Code>,
   // The positions of each group's channels, so that no call has to look at those that can't clash.
   groups: List<List<Size>>,
+  index: SiteIndex,
 }
   claim @groups.size == code_count
   claim every group, members in @groups { lists_group(members, group, @codes) }
+  claim @index.sites.size <= @codes.size
 
 // The positions of two neighbors that can open each other's squelch. The first is the lower.
 pub data Pair { first: Size, second: Size }
+
+pub data NoSuchChannel { position: Int }
+
+pub NoSuchChannel is Shown {
+  fn text(self) -> Text { "there's no channel {@position}" }
+}
 
 // Two codes clash exactly when they're in the same group.
 fn group_of(code: Code) -> Size {
@@ -25,10 +33,10 @@ fn group_of(code: Code) -> Size {
 pub fn Directory.new() -> Directory {
   claim result.codes.is_empty()
 
-  Directory { codes: [], groups: List.filled(code_count, List<Size>()) }
+  Directory { codes: [], groups: List.filled(code_count, List<Size>()), index: SiteIndex {} }
 }
 
-// Returns a directory with a channel for each of the codes.
+// Returns a directory with a channel for each of the codes, and no sites.
 pub fn Directory.of(codes: [Code]) -> Directory {
   claim result.codes == codes
 
@@ -37,7 +45,7 @@ pub fn Directory.of(codes: [Code]) -> Directory {
   directory
 }
 
-// Adds a channel at the end.
+// Adds a channel with no site at the end.
 pub fn Directory.add(edit self, code: Code) {
   claim @codes == old @codes + [code]
 
@@ -45,8 +53,21 @@ pub fn Directory.add(edit self, code: Code) {
   @codes.push(code)
 }
 
-// Returns the positions of the channels that clash with this code, in rising order. It takes
-// constant time.
+// Adds a channel at the end, with a site or with none.
+pub fn Directory.add_at(edit self, code: Code, site: Site?) {
+  position = @codes.size
+  @add(code)
+  if site is some(known) { @index.add(position, known) }
+}
+
+// Returns the site that a channel was added with, if it has one.
+pub fn Directory.site_of(self, position: Int) -> Site? fails NoSuchChannel {
+  if not 0 <= position < @codes.size { fail NoSuchChannel { position } }
+  @index.site_of(position)
+}
+
+// Returns the positions of the channels that a channel with this code and no site would be flagged
+// with, in rising order. It takes constant time.
 pub fn Directory.clashing_with(self, code: Code) -> [Size] {
   claim every position in result {
     position < @codes.size and code.clashes_with(@codes[position])
@@ -61,12 +82,21 @@ pub fn Directory.clashing_with(self, code: Code) -> [Size] {
   @groups[group_of(code)]
 }
 
-// Returns each pair of channels whose alias sets share a code, in order of `first` and then
-// `second`. The time goes by the number of channels and pairs, and not by all that might be paired.
+// Returns the positions of the channels that a channel with this code and site would be flagged
+// with, in rising order.
+pub fn Directory.clashing_at(self, code: Code, site: Site?) -> List<Size> {
+  known = site else return copy @clashing_with(code)
+  var clashing = @index.neighbors_of(known, @codes.size)
+  clashing.retain(position => code.clashes_with(@codes[position]))
+  clashing.sorted()
+}
+
+// Returns each pair of neighbors whose alias sets share a code, in order of `first` and then
+// `second`.
 pub fn Directory.flagged_pairs(self) -> List<Pair> {
-  claim every pair in result { is_flagged(@codes, pair) }
+  claim every pair in result { @flags(pair) }
   claim every pair: Pair {
-    if is_flagged(@codes, pair) { result.has(pair) }
+    if @flags(pair) { result.has(pair) }
   }
 
   claim are_in_order(result)
@@ -75,31 +105,45 @@ pub fn Directory.flagged_pairs(self) -> List<Pair> {
   for first, code in @codes {
     // The list has the pairs of every earlier channel, in order.
     invariant are_in_order(pairs)
-    invariant every pair: Pair {
-      pairs.has(pair) == (is_flagged(@codes, pair) and pair.first < first)
-    }
+    invariant every pair: Pair { pairs.has(pair) == (@flags(pair) and pair.first < first) }
 
-    clashing = @clashing_with(code)
-    later = clashing[clashing.partition_point(position => position <= first)..]
-
-    spec earlier = pairs
-    for at, second in later {
-      invariant every pair in pairs {
-        pair.first < first or (pair.first == first and at > 0 and pair.second <= later[at - 1])
-      }
-
-      invariant every pair: Pair {
-        pairs.has(pair)
-          == (earlier.has(pair) or (pair.first == first and later[..at].has(pair.second)))
-      }
-
-      pairs.push(Pair { first, second })
+    if @index.site_of(first) is some(site) {
+      add_later_pairs(edit pairs, first, @clashing_at(code, site))
+    } else {
+      add_later_pairs(edit pairs, first, @clashing_with(code))  // This saves a copy.
     }
   }
 
   pairs
 }
 
+// Pairs a channel with each of the `clashing` ones that come after it.
+fn add_later_pairs(edit pairs: List<Pair>, first: Size, clashing: [Size]) {
+  later = clashing[clashing.partition_point(position => position <= first)..]
+
+  spec earlier = pairs
+  for at, second in later {
+    invariant every pair in pairs {
+      pair.first < first or (pair.first == first and at > 0 and pair.second <= later[at - 1])
+    }
+
+    invariant every pair: Pair {
+      pairs.has(pair)
+        == (earlier.has(pair) or (pair.first == first and later[..at].has(pair.second)))
+    }
+
+    pairs.push(Pair { first, second })
+  }
+}
+
+// A channel's site, for claims to name. It's none for a position that doesn't exist.
+pub spec fn Directory.site(self, position: Size) -> Site? { @index.site_of(position) }
+
+pub spec fn Directory.flags(self, pair: Pair) -> Bool {
+  is_flagged(@codes, pair) and are_neighbors(@site(pair.first), @site(pair.second))
+}
+
+// Says whether the pair is flagged where all channels are neighbors, as those with no sites are.
 pub spec fn is_flagged(codes: [Code], pair: Pair) -> Bool {
   pair.first < pair.second < codes.size and codes[pair.first].clashes_with(codes[pair.second])
 }

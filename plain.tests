@@ -1,6 +1,6 @@
 // Slow, plain versions of the rules, which the tests compare the package with. They're written from
 // the requirements' words, and see only what a caller sees.
-import ./dcs { Site }
+import ./dcs { Code, Directory, Site }
 
 // The site of the examples: 146.94 MHz and 12.5 kHz wide, at 40 N 105 W, with a reach of 50 km.
 pub fn usual_site(
@@ -21,4 +21,45 @@ pub fn distance(a: Site, b: Site) -> F64 {
   east = (radians(a.longitude - b.longitude) / 2.0).sin()
   haversine = north * north + radians(a.latitude).cos() * radians(b.latitude).cos() * east * east
   2.0 * 6_371_000.0 * min(haversine, 1.0).sqrt().asin()
+}
+
+fn are_neighbors(a: Site?, b: Site?) -> Bool {
+  one = a else return true
+  other = b else return true
+  F64(one.frequency - other.frequency).abs() < F64(one.width + other.width) / 2.0
+    and distance(one, other) <= F64(one.reach + other.reach)
+}
+
+pub fn share_an_alias(a: Code, b: Code) -> Bool {
+  a.aliases().codes().any(code => b.aliases().has(code))
+}
+
+pub data Channel { code: Code, site: Site? = none }
+
+pub fn directory_of(channels: [Channel]) -> Directory {
+  var directory = Directory()
+  for channel in channels { directory.add_at(channel.code, channel.site) }
+  directory
+}
+
+pub fn flagged_with(channels: [Channel], proposed: Channel) -> List<Size> {
+  var found = List<Size>()
+  for position, channel in channels {
+    if are_neighbors(proposed.site, channel.site) and share_an_alias(proposed.code, channel.code) {
+      found.push(position)
+    }
+  }
+
+  found
+}
+
+pub fn flagged_pairs(channels: [Channel]) -> List<(Size, Size)> {
+  var pairs = List<(Size, Size)>()
+  for first, channel in channels {
+    for second in flagged_with(channels, channel) {
+      if first < second { pairs.push((first, second)) }
+    }
+  }
+
+  pairs
 }

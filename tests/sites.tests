@@ -1,0 +1,116 @@
+// Directories whose channels have sites, from outside the package.
+import dcs { Code, Directory, NoSuchChannel, Site }
+import ../plain { Channel, directory_of, usual_site }
+
+fn pairs_of(directory: Directory) -> List<(Size, Size)> {
+  directory.flagged_pairs().map(pair => (pair.first, pair.second))
+}
+
+fn four_channels() -> Directory {
+  var directory = Directory()
+  directory.add_at(:d023, usual_site())
+  directory.add_at(:d047, usual_site(latitude: 40_500_000))
+  directory.add_at(:d023, usual_site(latitude: 41_300_000))
+  directory.add_at(:d023, usual_site(frequency: 147_000_000))
+  directory
+}
+
+test "only neighbors are flagged" { expect pairs_of(four_channels()) == [(0, 1), (1, 2)] }
+
+fn are_flagged(a: Site, b: Site) -> Bool {
+  pairs_of(directory_of([Channel { code: :d023, site: a }, Channel { code: :d023, site: b }]))
+    == [(0, 1)]
+}
+
+test "bands have to overlap, and not just touch" {
+  expect not are_flagged(usual_site(), usual_site(frequency: 146_952_500))
+  expect are_flagged(usual_site(), usual_site(frequency: 146_952_499))
+  expect are_flagged(usual_site(), usual_site(frequency: 146_952_500, width: 25_000))
+}
+
+test "reaches meet across the date line" {
+  reach = each(23_000, 22_000)
+  east = usual_site(latitude: 0, longitude: 179_800_000, reach: reach)
+  west = usual_site(latitude: 0, longitude: -179_800_000, reach: reach)
+  expect are_flagged(east, west) == (reach == 23_000)
+}
+
+test "a degree of longitude is shorter in the north" {
+  latitude = each(60_000_000, 0)
+  west = usual_site(latitude: latitude, longitude: 10_000_000)
+  east = usual_site(latitude: latitude, longitude: 11_500_000)
+  expect are_flagged(west, east) == (latitude == 60_000_000)
+}
+
+test "a channel with no site is everyone's neighbor" {
+  var directory = four_channels()
+  directory.add(:d047)
+  expect pairs_of(directory) == [(0, 1), (0, 4), (1, 2), (1, 4), (2, 4), (3, 4)]
+}
+
+test "a lookup at a site finds its neighbors, and one by code alone finds all" {
+  directory = four_channels()
+  expect directory.clashing_at(:d047, usual_site()) == [0, 1]
+  expect directory.clashing_at(:d047, none) == [0, 1, 2, 3]
+  expect directory.clashing_with(:d047) == [0, 1, 2, 3]
+}
+
+test "a site reads back, and a position that doesn't exist is refused" {
+  var directory = Directory.of([:d023])
+  directory.add_at(:d025, usual_site())
+  directory.add(:d026)
+  expect directory.site_of(1) == usual_site()
+  expect directory.site_of(each(0, 2)) is none
+
+  position = each(3, -1, Int.min_value(), Int.max_value())
+  expect directory.site_of(position) fails NoSuchChannel { position }
+  expect "{NoSuchChannel { position }}" == "there's no channel {position}"
+}
+
+// There are few of each choice, so that channels often meet. No distance is near a sum of reaches.
+type CrowdedCode = Code where it is :d023 | :d047 | :d025 | :d244 | :d754
+
+table Band | frequency: Int | width: Int {
+  usual    | 146_940_000    | 12_500
+  touching | 146_952_500    | 12_500
+  between  | 146_946_000    | 1
+  wide     | 147_445_000    | 1_000_000
+}
+
+table Place | latitude: Int | reach: Int {
+  home      | 40_000_000    | 50_000
+  near      | 40_500_000    | 50_000
+  beyond    | 41_300_000    | 50_000
+  strong    | 49_500_000    | 1_000_000
+}
+
+type Spot = nowhere | at(Band, Place)
+
+fn Spot.site(self) -> Site? {
+  :at(band, place) = self else return none
+  usual_site(band.frequency, band.width, place.latitude, reach: place.reach)
+}
+
+type Step = add(CrowdedCode, Spot) | look_up(CrowdedCode, Spot)
+
+test "a directory agrees with a plain list of channels" (steps: List<Step>) {
+  var directory = Directory(), channels = List<Channel>()
+  for step in steps {
+    match step {
+      :add(code, spot) => {
+        directory.add_at(code, spot.site())
+        channels.push(Channel { code, site: spot.site() })
+      }
+
+      :look_up(code, spot) => {
+        expect directory.clashing_at(code, spot.site())
+          == plain.flagged_with(channels, Channel { code, site: spot.site() })
+        expect directory.clashing_with(code) == plain.flagged_with(channels, Channel { code })
+      }
+    }
+  }
+
+  expect pairs_of(directory) == plain.flagged_pairs(channels)
+  expect directory.codes == channels.map(channel => channel.code)
+  for position, channel in channels { expect directory.site_of(position) == channel.site }
+}
