@@ -91,6 +91,32 @@ pub fn Directory.clashing_at(self, code: Code, site: Site?) -> List<Size> {
   clashing.sorted()
 }
 
+// Returns the codes with which a new channel, at this site or with none, would be flagged with no
+// other.
+pub fn Directory.free_codes_at(self, site: Site?) -> CodeSet { @free_codes(site, none) }
+
+// Returns the codes with which the channel at this position would be flagged with no other.
+pub fn Directory.free_codes_for(self, position: Int) -> CodeSet fails NoSuchChannel {
+  if not 0 <= position < @codes.size { fail NoSuchChannel { position } }
+  @free_codes(@index.site_of(position), position)
+}
+
+fn Directory.free_codes(self, site: Site?, ignored: Size?) -> CodeSet {
+  var taken = CodeSet()
+  if site is some(known) {
+    for position in @index.neighbors_of(known, @codes.size) {
+      if position != ignored { taken = taken.union(@codes[position].aliases()) }
+    }
+  } else {
+    // Every channel is a neighbor, so it's quicker to go by the codes.
+    for code in Code.all {
+      if @clashing_with(code).any(position => position != ignored) { taken.add(code) }
+    }
+  }
+
+  taken.complement()
+}
+
 // Returns each pair of neighbors whose alias sets share a code, in order of `first` and then
 // `second`.
 pub fn Directory.flagged_pairs(self) -> List<Pair> {

@@ -30,8 +30,10 @@ fn are_neighbors(a: Site?, b: Site?) -> Bool {
     and distance(one, other) <= F64(one.reach + other.reach)
 }
 
+const alias_lists: List<List<Code>> = Code.all.map(code => code.aliases().codes())
+
 pub fn share_an_alias(a: Code, b: Code) -> Bool {
-  a.aliases().codes().any(code => b.aliases().has(code))
+  alias_lists[Int(a)].any(code => alias_lists[Int(b)].has(code))
 }
 
 pub data Channel { code: Code, site: Site? = none }
@@ -45,7 +47,7 @@ pub fn directory_of(channels: [Channel]) -> Directory {
 pub fn flagged_with(channels: [Channel], proposed: Channel) -> List<Size> {
   var found = List<Size>()
   for position, channel in channels {
-    if are_neighbors(proposed.site, channel.site) and share_an_alias(proposed.code, channel.code) {
+    if share_an_alias(proposed.code, channel.code) and are_neighbors(proposed.site, channel.site) {
       found.push(position)
     }
   }
@@ -62,4 +64,9 @@ pub fn flagged_pairs(channels: [Channel]) -> List<(Size, Size)> {
   }
 
   pairs
+}
+
+// The proposed channel takes the place of the one at `own`, if there is one.
+pub fn free_codes(channels: [Channel], site: Site?, own: Size? = none) -> List<Code> {
+  Code.all.filter(code => flagged_with(channels, Channel { code, site }).all(other => other == own))
 }

@@ -1,5 +1,5 @@
 // Directories whose channels have sites, from outside the package.
-import dcs { Code, Directory, NoSuchChannel, Site }
+import dcs { Code, CodeSet, Directory, NoSuchChannel, Site }
 import ../plain { Channel, directory_of, usual_site }
 
 fn pairs_of(directory: Directory) -> List<(Size, Size)> {
@@ -67,6 +67,25 @@ test "a site reads back, and a position that doesn't exist is refused" {
   expect "{NoSuchChannel { position }}" == "there's no channel {position}"
 }
 
+test "the free codes are those that no neighbor has or aliases" {
+  directory = four_channels()
+  expect directory.free_codes_at(usual_site()) == CodeSet.of([:d023, :d047]).complement()
+  expect directory.free_codes_for(3).size() == 104
+}
+
+test "a channel doesn't count against itself, but another with its code does" {
+  site: Site? = each(none, usual_site())
+  directory = directory_of([Code.d023, :d025, :d025].map(code => Channel { code, site }))
+  expect directory.free_codes_for(0).complement().codes() == [:d025, :d244]
+  expect directory.free_codes_for(1).complement().codes() == [:d023, :d025, :d047, :d244]
+  expect directory.free_codes_at(none).complement().codes() == [:d023, :d025, :d047, :d244]
+}
+
+test "a position that doesn't exist has no free codes to ask for" {
+  position = each(4, -1, Int.min_value(), Int.max_value())
+  expect four_channels().free_codes_for(position) fails NoSuchChannel { position }
+}
+
 // There are few of each choice, so that channels often meet. No distance is near a sum of reaches.
 type CrowdedCode = Code where it is :d023 | :d047 | :d025 | :d244 | :d754
 
@@ -92,8 +111,9 @@ fn Spot.site(self) -> Site? {
 }
 
 type Step = add(CrowdedCode, Spot) | look_up(CrowdedCode, Spot)
+type Steps = List<Step> where it.size <= 64
 
-test "a directory agrees with a plain list of channels" (steps: List<Step>) {
+test "a directory agrees with a plain list of channels" (steps: Steps) {
   var directory = Directory(), channels = List<Channel>()
   for step in steps {
     match step {
@@ -106,11 +126,17 @@ test "a directory agrees with a plain list of channels" (steps: List<Step>) {
         expect directory.clashing_at(code, spot.site())
           == plain.flagged_with(channels, Channel { code, site: spot.site() })
         expect directory.clashing_with(code) == plain.flagged_with(channels, Channel { code })
+        expect directory.free_codes_at(spot.site()).codes()
+          == plain.free_codes(channels, spot.site())
       }
     }
   }
 
   expect pairs_of(directory) == plain.flagged_pairs(channels)
   expect directory.codes == channels.map(channel => channel.code)
-  for position, channel in channels { expect directory.site_of(position) == channel.site }
+  for position, channel in channels {
+    expect directory.site_of(position) == channel.site
+    expect directory.free_codes_for(position).codes()
+      == plain.free_codes(channels, channel.site, position)
+  }
 }
