@@ -60,6 +60,28 @@ pub fn Directory.add_at(edit self, code: Code, site: Site?) {
   if site is some(known) { @index.add(position, known) }
 }
 
+// Changes a channel's code to any other, even one that clashes. It keeps its position and site.
+pub fn Directory.recode(edit self, position: Int, code: Code) fails NoSuchChannel {
+  if not 0 <= position < @codes.size { fail NoSuchChannel { position } }
+  @set_code(position, code)
+}
+
+fn Directory.set_code(edit self, position: Size, code: Code) {
+  require position < @codes.size
+
+  remove_member(edit @groups[group_of(@codes[position])], position)
+  insert_member(edit @groups[group_of(code)], position)
+  @codes[position] = code
+}
+
+fn remove_member(edit members: List<Size>, position: Size) {
+  members.remove(members.partition_point(member => member < position))
+}
+
+fn insert_member(edit members: List<Size>, position: Size) {
+  members.insert(members.partition_point(member => member < position), position)
+}
+
 // Returns the site that a channel was added with, if it has one.
 pub fn Directory.site_of(self, position: Int) -> Site? fails NoSuchChannel {
   if not 0 <= position < @codes.size { fail NoSuchChannel { position } }

@@ -86,6 +86,28 @@ test "a position that doesn't exist has no free codes to ask for" {
   expect four_channels().free_codes_for(position) fails NoSuchChannel { position }
 }
 
+test "a recoded channel keeps its position and site, and later answers use its new code" {
+  var directory = four_channels()
+  directory.recode(1, :d025)
+  expect pairs_of(directory).is_empty()
+
+  directory.recode(2, :d244)
+  expect pairs_of(directory) == [(1, 2)]
+  expect directory.codes == [:d023, :d025, :d244, :d023]
+  expect directory.clashing_with(:d047) == [0, 3]
+  expect directory.clashing_with(:d025) == [1, 2]
+  expect directory.site_of(2) == usual_site(latitude: 41_300_000)
+}
+
+test "recoding a position that doesn't exist is refused, and changes nothing" {
+  var directory = four_channels()
+  position = each(4, -1, Int.min_value(), Int.max_value())
+  expect directory.recode(position, :d025) fails NoSuchChannel { position }
+  expect directory.codes == four_channels().codes
+  expect directory.clashing_with(:d023) == [0, 1, 2, 3]
+  expect directory.clashing_with(:d025).is_empty()
+}
+
 // There are few of each choice, so that channels often meet. No distance is near a sum of reaches.
 type CrowdedCode = Code where it is :d023 | :d047 | :d025 | :d244 | :d754
 
@@ -110,7 +132,7 @@ fn Spot.site(self) -> Site? {
   usual_site(band.frequency, band.width, place.latitude, reach: place.reach)
 }
 
-type Step = add(CrowdedCode, Spot) | look_up(CrowdedCode, Spot)
+type Step = add(CrowdedCode, Spot) | look_up(CrowdedCode, Spot) | recode(u8, CrowdedCode)
 type Steps = List<Step> where it.size <= 64
 
 test "a directory agrees with a plain list of channels" (steps: Steps) {
@@ -120,6 +142,16 @@ test "a directory agrees with a plain list of channels" (steps: Steps) {
       :add(code, spot) => {
         directory.add_at(code, spot.site())
         channels.push(Channel { code, site: spot.site() })
+      }
+
+      :recode(choice, code) => {
+        position = Int(choice) % (channels.size + 1)
+        if position < channels.size {
+          directory.recode(position, code)
+          channels[position].code = code
+        } else {
+          expect directory.recode(position, code) fails NoSuchChannel { position }
+        }
       }
 
       :look_up(code, spot) => {
