@@ -1,6 +1,6 @@
 // Slow, plain versions of the rules, which the tests compare the package with. They're written from
 // the requirements' words, and see only what a caller sees.
-import ./dcs { Code, Directory, Site }
+import ./dcs { Change, Code, Directory, Repair, Site }
 
 // The site of the examples: 146.94 MHz and 12.5 kHz wide, at 40 N 105 W, with a reach of 50 km.
 pub fn usual_site(
@@ -69,4 +69,22 @@ pub fn flagged_pairs(channels: [Channel]) -> List<(Size, Size)> {
 // The proposed channel takes the place of the one at `own`, if there is one.
 pub fn free_codes(channels: [Channel], site: Site?, own: Size? = none) -> List<Code> {
   Code.all.filter(code => flagged_with(channels, Channel { code, site }).all(other => other == own))
+}
+
+pub fn repair(edit channels: List<Channel>) -> Repair {
+  var report = Repair { changes: [], stuck: [] }
+  for position in 0..channels.size {
+    channel = channels[position]
+    if flagged_with(channels, channel).all(other => other >= position) { continue }
+
+    free = free_codes(channels, channel.site, position)
+    if free.min_by(code => code.number) is some(new_code) {
+      report.changes.push(Change { position, old_code: channel.code, new_code })
+      channels[position].code = new_code
+    } else {
+      report.stuck.push(position)
+    }
+  }
+
+  report
 }

@@ -1,5 +1,6 @@
 // Directories whose channels have sites, from outside the package.
-import dcs { Code, CodeSet, Directory, NoSuchChannel, Site }
+import dcs { Change, Code, CodeSet, Directory, NoSuchChannel, Repair, Site }
+import random
 import ../plain { Channel, directory_of, usual_site }
 
 fn pairs_of(directory: Directory) -> List<(Size, Size)> {
@@ -108,6 +109,63 @@ test "recoding a position that doesn't exist is refused, and changes nothing" {
   expect directory.clashing_with(:d025).is_empty()
 }
 
+test "a repair recodes the later channel of a pair, which can clear other pairs too" {
+  var directory = four_channels()
+  change = Change { position: 1, old_code: :d047, new_code: :d025 }
+  expect directory.repair() == Repair { changes: [change], stuck: [] }
+  expect pairs_of(directory).is_empty()
+
+  directory.recode(2, :d244)
+  expect pairs_of(directory) == [(1, 2)]
+}
+
+test "a repair doesn't take a later neighbor's code" {
+  var directory = Directory.of([:d023, :d023, :d025])
+  change = Change { position: 1, old_code: :d023, new_code: :d026 }
+  expect directory.repair() == Repair { changes: [change], stuck: [] }
+}
+
+test "the 53rd channel at one site is stuck" {
+  site: Site? = each(usual_site(), none)
+  var directory = directory_of(List.filled(53, Channel { code: :d023, site }))
+  repair = directory.repair()
+  expect repair.changes.map(change => change.position) == List.filled_by(51, at => at + 1)
+  expect repair.changes[..3].map(change => change.new_code) == [:d025, :d026, :d031]
+  expect repair.stuck == [52]
+  expect pairs_of(directory) == [(0, 52)]
+  expect directory.repair() == Repair { changes: [], stuck: [52] }
+}
+
+test "an empty directory needs no repair" {
+  var directory = Directory()
+  expect directory.repair() == Repair { changes: [], stuck: [] }
+}
+
+// Generated steps never use up all 52 pairs of codes, so this draws a crowd in which some are
+// stuck.
+test "a crowded repair agrees with the plain one, and does no harm" {
+  var rng = random.new(each(0..4))
+  var channels = List.filled_by(200, _ => {
+    site = usual_site(
+      frequency: 146_940_000 + rng.below(20_000),
+      latitude: 40_000_000 + rng.below(20) * 100_000,
+    )
+    Channel { code: Code.all[rng.below(20)], site: if rng.chance(0.1) { none } else { site } }
+  })
+
+  var directory = directory_of(channels)
+  before = Set.of(pairs_of(directory))
+  repair = directory.repair()
+  expect repair == plain.repair(edit channels)
+  expect directory.codes == channels.map(channel => channel.code)
+  expect not repair.stuck.is_empty() and not repair.changes.is_empty()
+
+  for (first, second) in pairs_of(directory) {
+    expect before.has((first, second)) and repair.stuck.has(second)
+    expect repair.changes.all(change => change.position != first and change.position != second)
+  }
+}
+
 // There are few of each choice, so that channels often meet. No distance is near a sum of reaches.
 type CrowdedCode = Code where it is :d023 | :d047 | :d025 | :d244 | :d754
 
@@ -132,7 +190,7 @@ fn Spot.site(self) -> Site? {
   usual_site(band.frequency, band.width, place.latitude, reach: place.reach)
 }
 
-type Step = add(CrowdedCode, Spot) | look_up(CrowdedCode, Spot) | recode(u8, CrowdedCode)
+type Step = add(CrowdedCode, Spot) | look_up(CrowdedCode, Spot) | recode(u8, CrowdedCode) | repair
 type Steps = List<Step> where it.size <= 64
 
 test "a directory agrees with a plain list of channels" (steps: Steps) {
@@ -154,6 +212,7 @@ test "a directory agrees with a plain list of channels" (steps: Steps) {
         }
       }
 
+      :repair => expect directory.repair() == plain.repair(edit channels)
       :look_up(code, spot) => {
         expect directory.clashing_at(code, spot.site())
           == plain.flagged_with(channels, Channel { code, site: spot.site() })
