@@ -108,9 +108,14 @@ pub fn Directory.clashing_with(self, code: Code) -> [Size] {
 // with, in rising order.
 pub fn Directory.clashing_at(self, code: Code, site: Site?) -> List<Size> {
   known = site else return copy @clashing_with(code)
-  var clashing = @index.neighbors_of(known, @codes.size)
-  clashing.retain(position => code.clashes_with(@codes[position]))
-  clashing.sorted()
+  candidates = @index.candidates(known, @codes.size)
+  candidates.filter(position => @is_flagged_with(position, code, known)).sorted()
+}
+
+fn Directory.is_flagged_with(self, position: Size, code: Code, site: Site) -> Bool {
+  require position < @codes.size
+
+  code.clashes_with(@codes[position]) and @index.is_neighbor(position, site)
 }
 
 // Returns the codes with which a new channel, at this site or with none, would be flagged with no
@@ -126,8 +131,12 @@ pub fn Directory.free_codes_for(self, position: Int) -> CodeSet fails NoSuchChan
 fn Directory.free_codes(self, site: Site?, ignored: Size?) -> CodeSet {
   var taken = CodeSet()
   if site is some(known) {
-    for position in @index.neighbors_of(known, @codes.size) {
-      if position != ignored { taken = taken.union(@codes[position].aliases()) }
+    for position in @index.candidates(known, @codes.size) {
+      code = @codes[position]
+      if not taken.has(code) and position != ignored and @index.is_neighbor(position, known) {
+        taken = taken.union(code.aliases())
+        if taken.complement().is_empty() { break }
+      }
     }
   } else {
     // Every channel is a neighbor, so it's quicker to go by the codes.

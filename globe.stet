@@ -41,6 +41,12 @@ fn Point.is_within(self, arc: Arc, other: Point) -> Bool {
   x * x + y * y + z * z <= limit * limit
 }
 
+// Returns the points' largest difference along one axis, in centimeters. That's never more than
+// their distance, so it can rule a point out quickly.
+fn Point.axis_distance(self, other: Point) -> Int {
+  max((@x - other.x).abs(), max((@y - other.y).abs(), (@z - other.z).abs()))
+}
+
 // Returns the straight distance between an arc's ends, in centimeters. That's 2r sin(arc / 2r), and
 // these are the first three terms of its series. The fourth is under 1 cm.
 fn chord(arc: Arc) -> Int {

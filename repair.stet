@@ -29,11 +29,7 @@ fn Directory.is_flagged_with_earlier(self, position: Size) -> Bool {
   require position < @codes.size
 
   code = @codes[position]
-  lowest = if @index.site_of(position) is some(site) {
-    @clashing_at(code, site).first()
-  } else {
-    @clashing_with(code).first()  // This saves a copy.
-  }
-
-  lowest is some(other) and other < position
+  site = @index.site_of(position) else return @clashing_with(code).first() != position
+  candidates = @index.candidates(site, @codes.size)
+  candidates.any(other => @is_flagged_with(other, code, site) and other < position)
 }

@@ -1,5 +1,5 @@
 // Times the package on directories of random codes.
-import dcs { Code, Directory }
+import dcs { Code, Directory, Site }
 import random
 
 fn time_directory(channel_count: Size) {
@@ -17,6 +17,34 @@ fn time_directory(channel_count: Size) {
   )
 }
 
+// The channels are on 1,000 frequencies, 12.5 kHz apart, across the United States.
+fn time_continent(code_count: Size, width: Int, reach: Int) {
+  var rng = random.new(1), directory = Directory()
+  for _ in 0..100_000 {
+    frequency = 144_000_000 + 12_500 * rng.below(1000)
+    latitude = rng.between(25_000_000, 49_000_000)
+    longitude = rng.between(-125_000_000, -67_000_000)
+    directory.add_at(
+      Code.all[rng.below(code_count)],
+      Site(frequency, width, latitude, longitude, reach),
+    )
+  }
+
+  started = Clock.monotonic()
+  pair_count = directory.flagged_pairs().size
+  flagged = Clock.monotonic()
+  change_count = directory.repair().changes.size
+  repaired = Clock.monotonic()
+
+  Console.print("100000 sites with {code_count} codes, {width} Hz wide, reaching {reach} m:")
+  Console.print(
+    "  {pair_count} pairs in {flagged - started}, {change_count} changes in {repaired - flagged}"
+  )
+}
+
 fn main() {
   for channel_count in [100, 1000, 10_000, 100_000] { time_directory(channel_count) }
+  time_continent(104, 12_500, 50_000)
+  time_continent(1, 12_500, 50_000)
+  time_continent(104, 1_000_000, 1_000_000)
 }

@@ -166,6 +166,26 @@ test "a crowded repair agrees with the plain one, and does no harm" {
   }
 }
 
+// The channels fall in many regions of the index, with very different widths and reaches.
+test "channels of every size are found, around a pole, the date line or anywhere else" {
+  north = each(-90_000_000, -10_000_000, 35_000_000, 70_000_000)
+  east = each(-10_000_000, 170_000_000)
+  var rng = random.new(north + east)
+  channels = List.filled_by(200, _ => {
+    site = usual_site(
+      frequency: 1 + rng.below(1 << rng.between(1, 21)),
+      width: 1 + rng.below(1_000_000 >> rng.below(20)),
+      latitude: north + rng.below(20_000_000),
+      longitude: (east + 180_000_000 + rng.below(20_000_000)) % 360_000_000 - 180_000_000,
+      reach: 1 + rng.below(1_000_000 >> rng.below(4)),
+    )
+
+    Channel { code: :d023, site: if rng.chance(0.02) { none } else { site } }
+  })
+
+  expect pairs_of(directory_of(channels)) == plain.flagged_pairs(channels)
+}
+
 // There are few of each choice, so that channels often meet. No distance is near a sum of reaches.
 type CrowdedCode = Code where it is :d023 | :d047 | :d025 | :d244 | :d754
 
