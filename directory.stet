@@ -32,6 +32,7 @@ fn group_of(code: Code) -> Size {
 // Returns an empty directory.
 pub fn Directory.new() -> Directory {
   claim result.codes.is_empty()
+  claim every position: Size { result.site(position) is none }
 
   Directory { codes: [], groups: List.filled(code_count, List<Size>()), index: SiteIndex {} }
 }
@@ -39,6 +40,7 @@ pub fn Directory.new() -> Directory {
 // Returns a directory with a channel for each of the codes, and no sites.
 pub fn Directory.of(codes: [Code]) -> Directory {
   claim result.codes == codes
+  claim every position: Size { result.site(position) is none }
 
   var directory = Directory()
   for code in codes { directory.add(code) }
@@ -48,6 +50,8 @@ pub fn Directory.of(codes: [Code]) -> Directory {
 // Adds a channel with no site at the end.
 pub fn Directory.add(edit self, code: Code) {
   claim @codes == old @codes + [code]
+  claim @has_sites_of(old self) and @site(old @codes.size) is none
+  claim identical(@index, old @index)
 
   @groups[group_of(code)].push(@codes.size)
   @codes.push(code)
@@ -55,6 +59,11 @@ pub fn Directory.add(edit self, code: Code) {
 
 // Adds a channel at the end, with a site or with none.
 pub fn Directory.add_at(edit self, code: Code, site: Site?) {
+  claim @codes == old @codes + [code]
+  claim every other: Size {
+    @site(other) == if other == old @codes.size { site } else { (old self).site(other) }
+  }
+
   position = @codes.size
   @add(code)
   if site is some(known) { @index.add(position, known) }
@@ -62,12 +71,20 @@ pub fn Directory.add_at(edit self, code: Code, site: Site?) {
 
 // Changes a channel's code to any other, even one that clashes. It keeps its position and site.
 pub fn Directory.recode(edit self, position: Int, code: Code) fails NoSuchChannel {
+  claim succeeds == (0 <= position < old @codes.size)
+  claim if succeeds { @codes == (old @codes).with_item_at(position, code) }
+  claim if fails { identical(self, old self) }
+  claim @has_sites_of(old self)
+
   if not 0 <= position < @codes.size { fail NoSuchChannel { position } }
   @set_code(position, code)
 }
 
 fn Directory.set_code(edit self, position: Size, code: Code) {
-  require position < @codes.size
+  proved require position < @codes.size
+
+  claim @codes == (old @codes).with_item_at(position, code)
+  claim identical(@index, old @index)
 
   remove_member(edit @groups[group_of(@codes[position])], position)
   insert_member(edit @groups[group_of(code)], position)
@@ -75,15 +92,32 @@ fn Directory.set_code(edit self, position: Size, code: Code) {
 }
 
 fn remove_member(edit members: List<Size>, position: Size) {
+  proved require is_rising(members) and members.has(position)
+
+  claim is_rising(members)
+  claim every other: Size {
+    members.has(other) == (other != position and (old members).has(other))
+  }
+
   members.remove(members.partition_point(member => member < position))
 }
 
 fn insert_member(edit members: List<Size>, position: Size) {
+  proved require is_rising(members) and not members.has(position)
+
+  claim is_rising(members)
+  claim every other: Size {
+    members.has(other) == (other == position or (old members).has(other))
+  }
+
   members.insert(members.partition_point(member => member < position), position)
 }
 
 // Returns the site that a channel was added with, if it has one.
 pub fn Directory.site_of(self, position: Int) -> Site? fails NoSuchChannel {
+  claim succeeds == (0 <= position < @codes.size)
+  claim if succeeds { result == @site(position) }
+
   if not 0 <= position < @codes.size { fail NoSuchChannel { position } }
   @index.site_of(position)
 }
@@ -107,45 +141,92 @@ pub fn Directory.clashing_with(self, code: Code) -> [Size] {
 // Returns the positions of the channels that a channel with this code and site would be flagged
 // with, in rising order.
 pub fn Directory.clashing_at(self, code: Code, site: Site?) -> List<Size> {
+  claim every position: Size { result.has(position) == @would_flag(code, site, position) }
+  claim is_rising(result)
+
   known = site else return copy @clashing_with(code)
   candidates = @index.candidates(known, @codes.size)
-  candidates.filter(position => @is_flagged_with(position, code, known)).sorted()
+  var clashing = candidates.filter(position => @is_flagged_with(position, code, known))
+  clashing.sort()
+  clashing.dedup()  // The index doesn't promise to list a candidate just once.
+  clashing
 }
 
 fn Directory.is_flagged_with(self, position: Size, code: Code, site: Site) -> Bool {
   require position < @codes.size
+
+  claim result == @would_flag(code, site, position)
 
   code.clashes_with(@codes[position]) and @index.is_neighbor(position, site)
 }
 
 // Returns the codes with which a new channel, at this site or with none, would be flagged with no
 // other.
-pub fn Directory.free_codes_at(self, site: Site?) -> CodeSet { @free_codes(site, none) }
+pub fn Directory.free_codes_at(self, site: Site?) -> CodeSet {
+  claim every code: Code { result.has(code) == @is_free(code, site, none) }
+
+  @free_codes(site, none)
+}
 
 // Returns the codes with which the channel at this position would be flagged with no other.
 pub fn Directory.free_codes_for(self, position: Int) -> CodeSet fails NoSuchChannel {
+  claim succeeds == (0 <= position < @codes.size)
+  claim if succeeds {
+    every code: Code {
+      result.has(code) == @is_free(code, @site(position), position)
+    }
+  }
+
   if not 0 <= position < @codes.size { fail NoSuchChannel { position } }
   @free_codes(@index.site_of(position), position)
 }
 
 fn Directory.free_codes(self, site: Site?, ignored: Size?) -> CodeSet {
+  claim every code: Code { result.has(code) == @is_free(code, site, ignored) }
+
+  taken = if site is some(known) { @taken_near(known, ignored) } else { @taken_anywhere(ignored) }
+  taken.complement()
+}
+
+fn Directory.taken_near(self, site: Site, ignored: Size?) -> CodeSet {
+  claim every code: Code { result.has(code) != @is_free(code, site, ignored) }
+
   var taken = CodeSet()
-  if site is some(known) {
-    for position in @index.candidates(known, @codes.size) {
-      code = @codes[position]
-      if not taken.has(code) and position != ignored and @index.is_neighbor(position, known) {
-        taken = taken.union(code.aliases())
-        if taken.complement().is_empty() { break }
+  candidates = @index.candidates(site, @codes.size)
+  for at, position in candidates {
+    invariant every code: Code {
+      if taken.has(code) { not @is_free(code, site, ignored) }
+    }
+
+    invariant every other in candidates[..at] {
+      every code: Code {
+        if other != ignored and @would_flag(code, site, other) { taken.has(code) }
       }
     }
-  } else {
-    // Every channel is a neighbor, so it's quicker to go by the codes.
-    for code in Code.all {
-      if @clashing_with(code).any(position => position != ignored) { taken.add(code) }
+
+    clashing = @codes[position].aliases()
+    is_news = taken.union(clashing) != taken
+    if is_news and position != ignored and @index.is_neighbor(position, site) {
+      taken = taken.union(clashing)
+      if taken.complement().is_empty() { return taken }
     }
   }
 
-  taken.complement()
+  taken
+}
+
+// With no site, every channel is a neighbor, so it's quicker to go by the codes.
+fn Directory.taken_anywhere(self, ignored: Size?) -> CodeSet {
+  claim every code: Code { result.has(code) != @is_free(code, none, ignored) }
+
+  proof codes_are_in_order()
+  CodeSet.of(Code.all.filter(code => @is_used_by_another(code, ignored)))
+}
+
+fn Directory.is_used_by_another(self, code: Code, ignored: Size?) -> Bool {
+  claim result != @is_free(code, none, ignored)
+
+  @clashing_with(code).any(position => position != ignored)
 }
 
 // Returns each pair of neighbors whose alias sets share a code, in order of `first` and then
@@ -176,6 +257,16 @@ pub fn Directory.flagged_pairs(self) -> List<Pair> {
 
 // Pairs a channel with each of the `clashing` ones that come after it.
 fn add_later_pairs(edit pairs: List<Pair>, first: Size, clashing: [Size]) {
+  proved require is_rising(clashing) and are_in_order(pairs)
+  proved require every pair in pairs { pair.first < first }
+
+  claim are_in_order(pairs)
+  claim every pair: Pair {
+    pairs.has(pair)
+      == ((old pairs).has(pair)
+        or (pair.first == first and first < pair.second and clashing.has(pair.second)))
+  }
+
   later = clashing[clashing.partition_point(position => position <= first)..]
 
   spec earlier = pairs
@@ -195,6 +286,21 @@ fn add_later_pairs(edit pairs: List<Pair>, first: Size, clashing: [Size]) {
 
 // A channel's site, for claims to name. It's none for a position that doesn't exist.
 pub spec fn Directory.site(self, position: Size) -> Site? { @index.site_of(position) }
+
+pub spec fn Directory.has_sites_of(self, other: Directory) -> Bool {
+  every position: Size { @site(position) == other.site(position) }
+}
+
+// Says whether a channel with this code and site would be flagged with the one at `position`.
+pub spec fn Directory.would_flag(self, code: Code, site: Site?, position: Size) -> Bool {
+  position < @codes.size
+    and code.clashes_with(@codes[position])
+    and are_neighbors(site, @site(position))
+}
+
+pub spec fn Directory.is_free(self, code: Code, site: Site?, ignored: Size?) -> Bool {
+  every position in 0..@codes.size { position == ignored or not @would_flag(code, site, position) }
+}
 
 pub spec fn Directory.flags(self, pair: Pair) -> Bool {
   is_flagged(@codes, pair) and are_neighbors(@site(pair.first), @site(pair.second))

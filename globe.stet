@@ -34,6 +34,8 @@ fn coordinate(share_of_radius: F64) -> Coordinate {
 
 // Says whether the great-circle distance between the points is at most `arc`.
 fn Point.is_within(self, arc: Arc, other: Point) -> Bool {
+  claim if result { @axis_distance(other) <= arc * centimeters_per_meter }
+
   x = @x - other.x
   y = @y - other.y
   z = @z - other.z

@@ -28,6 +28,8 @@ pub fn Directory.repair(edit self) -> Repair {
 fn Directory.is_flagged_with_earlier(self, position: Size) -> Bool {
   require position < @codes.size
 
+  claim result == any other in 0..position { @would_flag(@codes[position], @site(position), other) }
+
   code = @codes[position]
   site = @index.site_of(position) else return @clashing_with(code).first() != position
   candidates = @index.candidates(site, @codes.size)
