@@ -9,4 +9,4 @@ must terminate
 import u128 { U128 }
 
 part word, code, code_set, alias, site, globe, site_index, directory, repair
-part proofs/code_set
+part proofs/code_set, proofs/repair

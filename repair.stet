@@ -10,16 +10,60 @@ pub data Repair { changes: List<Change>, stuck: List<Size> }
 // Takes the channels once, in order, and gives each that's flagged with an earlier one its lowest
 // free code. If none is free, the channel keeps its code and is stuck.
 pub fn Directory.repair(edit self) -> Repair {
+  claim @codes.size == old @codes.size and @has_sites_of(old self)
+  claim every position in 0..@codes.size {
+    had_its_turn(old self, @codes, position, result.stuck.has(position))
+  }
+
+  claim lists_changes(result.changes, old @codes, @codes)
+  claim is_rising(result.stuck) and every position in result.stuck { position < @codes.size }
+
+  // No pair is new, a recoded channel is in none, and the later channel of each is stuck.
+  claim every pair: Pair {
+    if @flags(pair) {
+      (old self).flags(pair) and result.stuck.has(pair.second) and every change in result.changes {
+        change.position != pair.first and change.position != pair.second
+      }
+    }
+  }
+
+  spec before = self
   var changes = List<Change>(), stuck = List<Size>()
   for position in 0..@codes.size {
+    invariant @codes.size == before.codes.size and identical(@index, before.index)
+    invariant every later in position..@codes.size { @codes[later] == before.codes[later] }
+    invariant every done in 0..position { had_its_turn(before, @codes, done, stuck.has(done)) }
+    invariant lists_changes(changes, before.codes, @codes)
+    invariant every change in changes { change.position < position }
+    invariant is_rising(stuck) and every done in stuck { done < position }
+
+    spec now = self
+    proof turn_is_recorded(before, now, now.codes, position)
     if not @is_flagged_with_earlier(position) { continue }
 
     if @free_codes(@index.site_of(position), position).first() is some(new_code) {
       changes.push(Change { position, old_code: @codes[position], new_code })
       @set_code(position, new_code)
+      proof turn_is_recorded(before, now, @codes, position)
+      prove had_its_turn(before, @codes, position, false)
+      prove every done in 0..position { had_its_turn(before, @codes, done, stuck.has(done)) } by {
+        turn_is_settled(before, now.codes, @codes, done, stuck.has(done))
+      }
     } else {
+      prove had_its_turn(before, @codes, position, true)
       stuck.push(position)
     }
+  }
+
+  prove every pair: Pair {
+    if @flags(pair) {
+      before.flags(pair)
+        and stuck.has(pair.second)
+        and @codes[pair.first] == before.codes[pair.first]
+        and @codes[pair.second] == before.codes[pair.second]
+    }
+  } by {
+    flagged_pair_was_left_alone(before, self, stuck, pair)
   }
 
   Repair { changes, stuck }
@@ -34,4 +78,62 @@ fn Directory.is_flagged_with_earlier(self, position: Size) -> Bool {
   site = @index.site_of(position) else return @clashing_with(code).first() != position
   candidates = @index.candidates(site, @codes.size)
   candidates.any(other => @is_flagged_with(other, code, site) and other < position)
+}
+
+// Says whether a channel was treated as `repair` says, given the codes that the repair ended with.
+pub spec fn had_its_turn(before: Directory, after: [Code], position: Size, is_stuck: Bool) -> Bool {
+  opaque
+
+  require position < after.size == before.codes.size
+
+  old_code = before.codes[position]
+  new_code = after[position]
+  if not any other in 0..position {
+    would_clash_in_turn(before, after, position, old_code, other)
+  } {
+    new_code == old_code and not is_stuck
+  } else if is_stuck {
+    new_code == old_code and every code: Code { not was_free(before, after, position, code) }
+  } else {
+    was_free(before, after, position, new_code) and every code: Code {
+      if was_free(before, after, position, code) { new_code.number <= code.number }
+    }
+  }
+}
+
+pub spec fn was_free(before: Directory, after: [Code], position: Size, code: Code) -> Bool {
+  require position < after.size == before.codes.size
+
+  every other in 0..after.size {
+    other == position or not would_clash_in_turn(before, after, position, code, other)
+  }
+}
+
+// In a channel's turn, the earlier ones have their final codes, and the later ones their first.
+pub spec fn would_clash_in_turn(
+  before: Directory,
+  after: [Code],
+  position: Size,
+  code: Code,
+  other: Size,
+) -> Bool {
+  require other < after.size == before.codes.size
+
+  code.clashes_with(if other < position { after[other] } else { before.codes[other] })
+    and are_neighbors(before.site(position), before.site(other))
+}
+
+// Says whether the changes are just the codes that differ, in rising order of position.
+pub spec fn lists_changes(changes: [Change], before: [Code], after: [Code]) -> Bool {
+  (every j in 0..changes.size {
+    every i in 0..j { changes[i].position < changes[j].position }
+  })
+    and (every change in changes {
+      before.get(change.position) == change.old_code
+        and after.get(change.position) == change.new_code
+        and change.old_code != change.new_code
+    })
+    and every position, code in after {
+      before.get(position) == code or any change in changes { change.position == position }
+    }
 }
