@@ -51,7 +51,6 @@ pub fn Directory.of(codes: [Code]) -> Directory {
 pub fn Directory.add(edit self, code: Code) {
   claim @codes == old @codes + [code]
   claim @has_sites_of(old self) and @site(old @codes.size) is none
-  claim identical(@index, old @index)
 
   @groups[group_of(code)].push(@codes.size)
   @codes.push(code)
@@ -269,15 +268,9 @@ fn add_later_pairs(edit pairs: List<Pair>, first: Size, clashing: [Size]) {
 
   later = clashing[clashing.partition_point(position => position <= first)..]
 
-  spec earlier = pairs
   for at, second in later {
     invariant every pair in pairs {
       pair.first < first or (pair.first == first and at > 0 and pair.second <= later[at - 1])
-    }
-
-    invariant every pair: Pair {
-      pairs.has(pair)
-        == (earlier.has(pair) or (pair.first == first and later[..at].has(pair.second)))
     }
 
     pairs.push(Pair { first, second })

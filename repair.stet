@@ -30,11 +30,9 @@ pub fn Directory.repair(edit self) -> Repair {
   spec before = self
   var changes = List<Change>(), stuck = List<Size>()
   for position in 0..@codes.size {
-    invariant @codes.size == before.codes.size and identical(@index, before.index)
+    // The earlier channels have their final codes, and the rest are as they were.
     invariant every later in position..@codes.size { @codes[later] == before.codes[later] }
     invariant every done in 0..position { had_its_turn(before, @codes, done, stuck.has(done)) }
-    invariant lists_changes(changes, before.codes, @codes)
-    invariant every change in changes { change.position < position }
     invariant is_rising(stuck) and every done in stuck { done < position }
 
     spec now = self

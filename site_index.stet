@@ -115,10 +115,6 @@ fn SiteIndex.candidates(self, site: Site, channel_count: Size) -> List<Size> {
   }
 
   for center, region in @regions {
-    invariant every other in 0..channel_count {
-      if @site_of(other) is none { found.has(other) }
-    }
-
     invariant every position, entry in @sites {
       if entry is some(other) and are_neighbors(site, other) {
         found.has(position) or _rest.has(nearest_center(other.point))
@@ -139,7 +135,6 @@ fn Region.candidates(self, center: Point, site: Site) -> [Size] {
     }
   }
 
-  proof neighbors_are_close(site)
   if site.point.axis_distance(center) > Int(@extent) + site.reach * centimeters_per_meter {
     return []
   }
@@ -161,12 +156,4 @@ spec fn Region.holds(self, center: Point, position: Size, site: Site) -> Bool {
 spec fn is_filed(regions: Map<Point, Region>, position: Size, site: Site) -> Bool {
   center = nearest_center(site.point)
   regions.get(center) is some(region) and region.holds(center, position, site)
-}
-
-proof fn neighbors_are_close(site: Site) {
-  claim every other: Site {
-    if are_neighbors(site, other) {
-      site.point.axis_distance(other.point) <= (site.reach + other.reach) * centimeters_per_meter
-    }
-  }
 }

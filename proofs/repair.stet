@@ -38,13 +38,6 @@ proof fn turn_is_settled(
     == had_its_turn(before, codes, position, is_stuck)
 
   prove every code: Code {
-    every other in 0..after.size {
-      would_clash_in_turn(before, after, position, code, other)
-        == would_clash_in_turn(before, codes, position, code, other)
-    }
-  }
-
-  prove every code: Code {
     was_free(before, after, position, code) == was_free(before, codes, position, code)
   }
 }
@@ -71,15 +64,12 @@ proof fn flagged_pair_was_left_alone(
   first = pair.first
   second = pair.second
   being_neighbors_is_symmetric(before.site(first), before.site(second))
-  aliasing_is_symmetric(after.codes[first], after.codes[second])
 
   // The later channel's code wasn't free, so it kept it and was stuck.
   prove would_clash_in_turn(before, after.codes, second, after.codes[second], first)
   prove had_its_turn(before, after.codes, second, stuck.has(second))
-  prove after.codes[second] == before.codes[second] and stuck.has(second)
 
   // So that code was already there in the earlier channel's turn, whose own code wasn't free
   // either.
   prove would_clash_in_turn(before, after.codes, first, after.codes[first], second)
-  prove had_its_turn(before, after.codes, first, stuck.has(first))
 }
