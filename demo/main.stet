@@ -1,31 +1,58 @@
-// A program that uses the package. It flags the clashes in a small directory, and finds a code for
-// a new channel.
-import dcs { Code, CodeSet, Directory }
+// A program that uses the package. It gives a few channels their sites, flags the clashes, repairs
+// them, and finds a code for a new channel.
+import dcs { Code, Directory, Site }
 
-const channels: List<(Text, Text)> = [
-  ("Ridge repeater", "023"),
-  ("Harbor patrol", "114"),
-  ("Quarry", "047"),
-  ("School buses", "025"),
-  ("Ski lift", "114"),
+// A listing's spot is its frequency and latitude, if they're known.
+data Listing { name: Text, code: Text, spot: (Int, Int)? }
+
+const listings: List<Listing> = [
+  Listing { name: "Ridge repeater", code: "023", spot: (146_940_000, 40_000_000) },
+  Listing { name: "Harbor patrol", code: "114", spot: (147_000_000, 40_000_000) },
+  Listing { name: "Quarry", code: "047", spot: (146_940_000, 40_500_000) },
+  Listing { name: "School buses", code: "025", spot: (146_940_000, 40_200_000) },
+  Listing { name: "Far ranch", code: "023", spot: (146_940_000, 43_000_000) },
+  Listing { name: "Ski lift", code: "114", spot: none },
 ]
 
 data NotAStandardCode { text: Text }
 
+// These channels are all 12.5 kHz wide, lie along 105 W, and reach 50 km.
+fn site_at(frequency: Int, latitude: Int) -> Site {
+  Site(frequency, width: 12_500, latitude: latitude, longitude: -105_000_000, reach: 50_000)
+}
+
 fn main() {
-  var directory = Directory(), taken = CodeSet()
-  for (_, text) in channels {
-    code = Code.parse(text) else fail NotAStandardCode { text }
-    directory.add(code)
-    taken = taken.union(code.aliases())
+  var directory = Directory()
+  for listing in listings {
+    code = Code.parse(listing.code) else fail NotAStandardCode { text: listing.code }
+    directory.add_at(
+      code,
+      listing.spot.map(((frequency, latitude)) => site_at(frequency, latitude)),
+    )
   }
 
   for pair in directory.flagged_pairs() {
-    (name, code) = channels[pair.first]
-    (other_name, other_code) = channels[pair.second]
-    Console.print("{name} ({code}) clashes with {other_name} ({other_code})")
+    first = listings[pair.first]
+    second = listings[pair.second]
+    Console.print("{first.name} ({first.code}) clashes with {second.name} ({second.code})")
   }
 
-  Console.print("A new channel should avoid {taken}")
-  if taken.complement().first() is some(code) { Console.print("The lowest free code is {code}") }
+  repair = directory.repair()
+  for change in repair.changes {
+    Console.print(
+      "{listings[change.position].name} changes from {change.old_code} to {change.new_code}"
+    )
+  }
+
+  for position in repair.stuck { Console.print("{listings[position].name} has no free code") }
+  Console.print("{directory.flagged_pairs().size} clashes are left")
+
+  proposed = site_at(146_940_000, 40_100_000)
+  for position in directory.clashing_at(:d047, proposed) {
+    Console.print("A new channel with 047 would clash with {listings[position].name}")
+  }
+
+  free = directory.free_codes_at(proposed)
+  Console.print("It should avoid {free.complement()}")
+  if free.first() is some(code) { Console.print("The lowest free code is {code}") }
 }
