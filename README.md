@@ -5,19 +5,45 @@ A Stet package that finds which of the 104 standard digital squelch (DCS) codes 
 Add the package to your project with `stet add PATH/TO/THIS/FOLDER radio/dcs`, and then:
 
 ```stet
-import radio/dcs { Code, Directory }
+import radio/dcs { Code, Directory, Site }
+
+// A site on 146.94 MHz, 12.5 kHz wide, along 105 W, with a reach of 50 km.
+fn site_at(latitude: Int) -> Site { Site(146_940_000, 12_500, latitude, -105_000_000, 50_000) }
 
 fn main() {
   Console.print("{Code.d023.aliases()}")  // {023, 047}
 
-  directory = Directory.of([:d023, :d114, :d047])
+  var directory = Directory()
+  directory.add_at(:d023, site_at(40_000_000))
+  directory.add_at(:d047, site_at(40_500_000))  // This is 56 km away.
+  directory.add_at(:d023, site_at(45_000_000))  // This is out of range of both.
+
   for pair in directory.flagged_pairs() {
-    Console.print("channels {pair.first} and {pair.second} clash")  // channels 0 and 2 clash
+    Console.print("channels {pair.first} and {pair.second} clash")  // channels 0 and 1 clash
+  }
+
+  repair = directory.repair()
+  for change in repair.changes {
+    Console.print("channel {change.position} is now {change.new_code}")  // channel 1 is now 025
+  }
+
+  for position in repair.stuck { Console.print("channel {position} has no free code") }
+
+  if directory.free_codes_at(site_at(40_200_000)).first() is some(code) {
+    Console.print("a new channel can use {code}")  // a new channel can use 026
   }
 }
 ```
 
-All the channels of a directory count as neighbors, and each is known by its position. demo/main.stet reads codes from text, names the channels that clash and suggests a free code. Build it with `stet build demo/main.stet -o tmp/demo`, and run `tmp/demo`.
+Each channel is known by its position, which counts from 0. Two channels are *flagged* when they're neighbors and their alias sets share a code. Two with sites are *neighbors* when both of these hold:
+- Their frequencies differ by less than half the sum of their widths.
+- Their great-circle distance, on a sphere of radius 6,371 km, is at most the sum of their reaches. Within a meter of that limit the answer may go either way, but it's always the same for the same two sites.
+
+A channel with no site is everyone's neighbor. A code is *free* for a channel if using it would get that channel flagged with no other.
+
+A repair takes the channels once, in order of position, and each sees the changes so far. One that's flagged with an earlier channel gets its lowest free code, counting its later neighbors too. If none is free, it keeps its code and is *stuck*.
+
+demo/main.stet does the whole job for a few named channels, with codes that it reads from text. Build it with `stet build demo/main.stet -o tmp/demo`, and run `tmp/demo`.
 
 | Call | What it does |
 |-|-|
@@ -25,37 +51,63 @@ All the channels of a directory count as neighbors, and each is known by its pos
 | `Code.parse("023")`, `Code.from_number(0o23)` | Return a code, or none if it isn't standard. Codes are octal. |
 | `code.aliases()`, `code.inverse()` | Return its alias set, or the one other code in that set. |
 | `code.clashes_with(other)` | Says whether their alias sets share a code. |
-| `Directory.of(codes)`, `Directory()`, `directory.add(code)` | Build a directory. |
-| `directory.flagged_pairs()` | Lists each pair of channels that clash, in order of position. |
-| `directory.clashing_with(code)` | Returns the channels that a code clashes with, in constant time. |
+| `Site(frequency, width, latitude, longitude, reach)` | Makes a site, whose fields have those names, or fails with a `SiteError` that names the first number that's out of range. |
+| `Directory.of(codes)`, `Directory()`, `directory.add(code)` | Build a directory of channels with no sites. |
+| `directory.add_at(code, site)` | Adds a channel with a site. |
+| `directory.codes`, `directory.site_of(position)` | Read back the codes, or a channel's site, which is none if it has none. |
+| `directory.flagged_pairs()` | Lists each flagged pair, in order of position. |
+| `directory.clashing_with(code)` | Returns the channels that a code with no site would be flagged with, in rising order and constant time. |
+| `directory.clashing_at(code, site)` | Lists those that it would be flagged with at a site, in rising order. |
+| `directory.free_codes_at(site)`, `directory.free_codes_for(position)` | Return the set of free codes for a proposed channel, or for one that's in the directory. |
+| `directory.recode(position, code)` | Changes a channel's code, even to one that clashes. |
+| `directory.repair()` | Repairs the directory. It returns the `changes` (`position`, `old_code`, `new_code`) and the `stuck` positions, both in rising order. |
 | `CodeSet.of(codes)`, `CodeSet()` | Make a set, which has `has`, `add`, `union`, `intersection`, `complement`, `overlaps`, `is_empty`, `size`, `first` and `codes`. |
 | `set.mask`, `CodeSet.from_mask(mask)` | Convert to and from 128 bits. A code's bit is its position in `Code.all`. |
 | `code.word()`, `decode(word)` | Convert between a code and its exact word. |
 | `rotate(word, places)`, `invert(word)` | Rotate a word toward bit 0, or flip its 23 bits. |
 
+A call that takes a site also takes `none`, for a channel with no site. One that takes a position fails with `NoSuchChannel` if there's no such channel, and changes nothing.
+
+| A site's number | Its unit | Its range |
+|-|-|-|
+| `frequency` | Hertz | 1 to 100,000,000,000 |
+| `width` | Hertz | 1 to 1,000,000 |
+| `latitude` | Millionths of a degree north | -90,000,000 to 90,000,000 |
+| `longitude` | Millionths of a degree east | -180,000,000 to 180,000,000 |
+| `reach` | Meters | 1 to 1,000,000 |
+
 Use `Code.parse` for a code from a file or a person, and don't read it as a decimal number first. `Code.from_number(25)` is the code 031, and not 025.
 
-Listing the pairs of 10,000 random channels takes about 5 ms (bench/main.stet). But about one pair in 52 clashes, so 100,000 random channels have 96 million, which take 0.4 s and 1.5 GB. If they all use one code, just 20,000 channels take 3.2 GB. At those sizes, call `clashing_with` for one channel at a time.
+With 100,000 channels on 1,000 frequencies across a continent, each 12.5 kHz wide and reaching 50 km, flagging and repair take 0.1 to 0.2 s each (bench/main.stet). The time grows with how many channels are near one another in both place and frequency. If every one has the largest width and reach, flagging takes 5 s and repair 2 s, and if all their bands overlap too, about 30 s and 7 s.
+
+With no sites, listing the pairs of 10,000 random channels takes about 5 ms. But about one pair in 52 clashes, so 100,000 random channels have 96 million, which take 0.4 s and 1.5 GB. If they all use one code, just 20,000 channels take 3.2 GB. At those sizes, call `clashing_with` for one channel at a time.
 
 ## What's proved
 - Every code's alias set contains that code, and if one code aliases another then the second aliases the first.
 - A code's alias set has exactly the codes whose words are a rotation of its own, inverted or not. The build tries every pair of codes. `inverse` returns the set's one other code.
 - A rotation moves each bit to the right place, and never sets a bit above bit 22. `invert` flips all 23 bits.
-- Two channels are flagged exactly when their alias sets share a code, which is exactly when one aliases the other. Each pair is listed once, in order. `clashing_with` finds just the channels that clash, too.
+- A site is refused exactly when a number is out of range, for the first such number. Otherwise it keeps all five, and a channel's site reads back as it was added.
+- Being neighbors is the same in both orders, and sites whose bands are apart or only touch are never neighbors. The rest of the rule for neighbors is only tested.
+- Two channels are flagged exactly when they're neighbors and their alias sets share a code, which is exactly when one aliases the other. That holds after any recoding too. Each pair is listed once, in order. `clashing_with` and `clashing_at` find just the channels that would be flagged, in rising order.
+- A code is free for a channel exactly when using it would get that channel flagged with no other.
+- Recoding changes that one code, and no site. A position is refused exactly when it doesn't exist, and then nothing changes.
+- A repair treats each channel as described above, changes no site, and returns just the changes that it made and the channels that were stuck, in rising order. It never makes a new flagged pair. A channel that it recodes ends up flagged with none, and the later channel of every pair still flagged is reported as stuck.
 - `from_number` returns a code for its own number and for no other Int, and `decode` for its own word and no other.
 - `parse` returns a code exactly when the text is all octal digits, and they spell its number. There may be any number of leading zeros.
 - A set has a code exactly when that code's bit is set in its mask. `from_mask` refuses just the masks that have any of bits 104 to 127, and keeps every other one as it is, so any set reads back from its mask.
 - A set's `of`, `add`, `union`, `intersection`, `complement`, `overlaps`, `is_empty`, `size` and `==` agree with its `has`. `codes` lists each of its codes once, in rising order, and `first` is the lowest.
 - Every call ends, and none panics once it has its arguments (see the check on a `Word`, below). A call can still run out of memory.
 
-The proofs take the list of codes and `code.word()` as given, so they'd still hold if a code or its word were wrong. They also assume the claims of Stet's standard library.
+The proofs take the list of codes and `code.word()` as given, so they'd still hold if a code or its word were wrong. In the same way, they take the package's own test of whether two sites are neighbors as given. They also assume the claims of Stet's standard library.
 
 ## What's only tested
 - That the list has the 104 codes that the tests spell out, and that each has the right Golay word and prints as its three digits. These are tried on all 104 codes.
+- That two sites are neighbors just when the rule says so. Distances are compared with the haversine formula on over 15,000 pairs of places, including the poles and the date line, at sums of reaches as close as 5 cm to the limit. Whole directories are compared with a plain model (plain.tests).
+- That 100,000 channels with sites are flagged and repaired in seconds (test/continent.stet).
 - How a set is printed, which is tried on a set of each size and on generated sets.
 - That a directory of a million channels works, and that its lookups stay fast (test/large.stet). The times above are only measured.
 
-The list of codes hasn't been compared with a copy of the standard (see NOTES.md).
+The list of codes hasn't been compared with a copy of the standard, and nor have their words.
 
 ## What's checked at run time
 A `Word` is checked for 23 bits where the caller makes it, and a larger number panics there. That includes passing a plain `u32` to `decode`, `rotate` or `invert`, which compiles. So use `Word.of(number)` for outside input, which returns none instead.

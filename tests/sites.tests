@@ -1,5 +1,5 @@
 // Directories whose channels have sites, from outside the package.
-import dcs { Change, Code, CodeSet, Directory, NoSuchChannel, Repair, Site }
+import dcs { Change, Code, CodeSet, Directory, NoSuchChannel, Repair, Site, SiteError }
 import random
 import ../plain { Channel, directory_of, usual_site }
 
@@ -14,6 +14,13 @@ fn four_channels() -> Directory {
   directory.add_at(:d023, usual_site(latitude: 41_300_000))
   directory.add_at(:d023, usual_site(frequency: 147_000_000))
   directory
+}
+
+test "a caller makes a site, or learns which number is wrong" {
+  site = Site(146_940_000, 12_500, -90_000_000, -180_000_000, 50_000)
+  expect (site.frequency, site.width, site.reach) == (146_940_000, 12_500, 50_000)
+  expect (site.latitude, site.longitude) == (-90_000_000, -180_000_000)
+  expect Site(146_940_000, 12_500, 90_000_001, 0, 50_000) fails SiteError.latitude
 }
 
 test "only neighbors are flagged" { expect pairs_of(four_channels()) == [(0, 1), (1, 2)] }
