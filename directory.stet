@@ -5,7 +5,7 @@ part of dcs
 // A channel is known by its position, which counts from 0 in the order that they were added.
 pub type Directory {
   pub readonly codes: List<Code>,
-  // The positions of each group's channels, so that no call has to look at those that can't clash.
+  // The positions of each group's channels, so that a lookup by code alone needs no search.
   groups: List<List<Size>>,
   index: SiteIndex,
 }
@@ -204,8 +204,8 @@ fn Directory.taken_near(self, site: Site, ignored: Size?) -> CodeSet {
     }
 
     clashing = @codes[position].aliases()
-    is_news = taken.union(clashing) != taken
-    if is_news and position != ignored and @index.is_neighbor(position, site) {
+    takes_more = taken.union(clashing) != taken
+    if takes_more and position != ignored and @index.is_neighbor(position, site) {
       taken = taken.union(clashing)
       if taken.complement().is_empty() { return taken }
     }
