@@ -1,7 +1,8 @@
 # Notes
 
 ## Open questions
-None.
+- **Should a repair give a linked channel a code that clashes at its partner's site?** The ticket on links gives both the channel's lowest free code. If that code isn't free for the partner, this makes a new flagged pair, which rule 10 forbids. So rule 10 is kept: they get the lowest code that's free for both, and if there's none, the channel is stuck. That's decided in each turn, without counting on a later turn to clear a new clash.
+- **Should two partners that are neighbors be flagged with each other?** That's so if their bands overlap and their reaches meet, or if either has no site. Linking changes no flag, so today they're flagged whatever code they share. By rule 9 no code is then free for either, so a repair never recodes them, and the later one is always stuck.
 
 ## Rules that must always hold
 1. A code's alias set has exactly the standard codes that its word can be taken for, when it's rotated, inverted or both.
@@ -15,11 +16,17 @@ None.
 9. A code is free for a channel exactly when using it would get that channel flagged with no other.
 10. A repair never makes a new flagged pair. A channel that it recodes ends up flagged with none, and the later channel of every pair still flagged is reported as stuck.
 11. A site's number that's out of range, or a position that doesn't exist, is refused without a crash, and nothing changes.
+12. Two linked channels always have the same code. Each is the other's only partner, for good.
+13. A link is refused without a crash, and nothing changes, for the first of these that applies: a position doesn't exist, the two are the same, either has a partner, or their codes differ, even if they're aliases. Linking changes no code and no flag.
+14. A directory with no links gives the answers that it would if there were no linking, about as fast.
 
 ## Other rules
 - The codes are the usual 104 from 023 to 754, and their words are Golay (23, 12) words with the generator 0xC75, so 023 is 0x763813.
 - Two neighbors with the same code are flagged, since their alias sets are the same. A channel is never paired with itself, but a lookup of a channel's own code and site includes that channel.
 - A channel's own code is among its free codes if it's flagged with no other channel.
+- Recoding a linked channel gives its partner the same code. Its free codes are those that would leave it flagged with none after that, and some of them may clash at its partner's site.
+- When a repair recodes a linked channel, its partner changes too, even if it comes earlier, and both are listed. A channel that was stuck, and then changes with its partner, is listed only as changed. Any other stuck channel stays listed, even if the channel that it clashed with changes later with a partner.
+- If both of a link's positions don't exist, or both have partners, the refusal names the one that was given first.
 - A site reads back as it was given. So 180 E and 180 W are different sites, though they're at one place, and so are two longitudes at a pole.
 - An alias set has only standard codes. 023 also rotates into 340 and 766, which are left out.
 - An alias is an exact match. A receiver that corrects wrong bits isn't modeled.
