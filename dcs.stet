@@ -8,5 +8,5 @@ must terminate
 
 import u128 { U128 }
 
-part word, code, code_set, alias, site, globe, site_index, directory, repair
+part word, code, code_set, alias, site, globe, site_index, directory, link, repair
 part proofs/code_set, proofs/repair

@@ -8,6 +8,8 @@ pub type Directory {
   // The positions of each group's channels, so that a lookup by code alone needs no search.
   groups: List<List<Size>>,
   index: SiteIndex,
+  // Each link is here in both directions.
+  partners: Map<Size, Size> = Map(),
 }
   claim @groups.size == code_count
   claim every group, members in @groups { lists_group(members, group, @codes) }

@@ -36,12 +36,21 @@ pub fn share_an_alias(a: Code, b: Code) -> Bool {
   alias_lists[Int(a)].any(code => alias_lists[Int(b)].has(code))
 }
 
-pub data Channel { code: Code, site: Site? = none }
+pub data Channel { code: Code, site: Site? = none, partner: Size? = none }
 
 pub fn directory_of(channels: [Channel]) -> Directory {
   var directory = Directory()
   for channel in channels { directory.add_at(channel.code, channel.site) }
+
+  for position, channel in channels {
+    if channel.partner is some(partner) and position < partner { directory.link(position, partner) }
+  }
+
   directory
+}
+
+pub fn pairs_of(directory: Directory) -> List<(Size, Size)> {
+  directory.flagged_pairs().map(pair => (pair.first, pair.second))
 }
 
 pub fn flagged_with(channels: [Channel], proposed: Channel) -> List<Size> {

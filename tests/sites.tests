@@ -1,11 +1,7 @@
 // Directories whose channels have sites, from outside the package.
 import dcs { Change, Code, CodeSet, Directory, NoSuchChannel, Repair, Site, SiteError }
 import random
-import ../plain { Channel, directory_of, usual_site }
-
-fn pairs_of(directory: Directory) -> List<(Size, Size)> {
-  directory.flagged_pairs().map(pair => (pair.first, pair.second))
-}
+import ../plain { Channel, directory_of, pairs_of, usual_site }
 
 fn four_channels() -> Directory {
   var directory = Directory()

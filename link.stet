@@ -1,0 +1,35 @@
+// Links two channels that have to keep one code, such as a repeater's input and output.
+
+part of dcs
+
+// Why two channels that exist can't be linked. `has_partner` holds the position that has one.
+pub type LinkError = same_channel | has_partner(Size) | codes_differ
+
+pub LinkError is Shown {
+  fn text(self) -> Text {
+    match self {
+      :same_channel => "a channel can't be linked to itself"
+      :has_partner(position) => "channel {position} already has a partner"
+      :codes_differ => "the two channels have different codes"
+    }
+  }
+}
+
+// Makes each of two channels the other's partner, for good.
+pub fn Directory.link(edit self, one: Int, other: Int) fails NoSuchChannel | LinkError {
+  if not 0 <= one < @codes.size { fail NoSuchChannel { position: one } }
+  if not 0 <= other < @codes.size { fail NoSuchChannel { position: other } }
+  if one == other { fail LinkError.same_channel }
+  if @partners.has(one) { fail LinkError.has_partner(one) }
+  if @partners.has(other) { fail LinkError.has_partner(other) }
+  if @codes[one] != @codes[other] { fail LinkError.codes_differ }
+
+  @partners[one] = other
+  @partners[other] = one
+}
+
+// Returns the position of the channel that this one is linked to, if there is one.
+pub fn Directory.partner_of(self, position: Int) -> Size? fails NoSuchChannel {
+  if not 0 <= position < @codes.size { fail NoSuchChannel { position } }
+  @partners.get(position)
+}
