@@ -71,14 +71,16 @@ pub fn Directory.add_at(edit self, code: Code, site: Site?) {
 }
 
 // Changes a channel's code to any other, even one that clashes. It keeps its position and site.
+// If it has a partner, that gets the same code.
 pub fn Directory.recode(edit self, position: Int, code: Code) fails NoSuchChannel {
   claim succeeds == (0 <= position < old @codes.size)
-  claim if succeeds { @codes == (old @codes).with_item_at(position, code) }
+  claim if succeeds { @codes == (old self).recoded(old @codes, position, code) }
   claim if fails { identical(self, old self) }
   claim @has_sites_of(old self)
 
   if not 0 <= position < @codes.size { fail NoSuchChannel { position } }
   @set_code(position, code)
+  if @partners.get(position) is some(partner) { @set_code(partner, code) }
 }
 
 fn Directory.set_code(edit self, position: Size, code: Code) {
@@ -169,16 +171,23 @@ pub fn Directory.free_codes_at(self, site: Site?) -> CodeSet {
   @free_codes(site, none)
 }
 
-// Returns the codes with which the channel at this position would be flagged with no other.
+// Returns the codes with which the channel at this position would be flagged with no other. There
+// are none if its partner is its neighbor, since the partner would get the same code.
 pub fn Directory.free_codes_for(self, position: Int) -> CodeSet fails NoSuchChannel {
   claim succeeds == (0 <= position < @codes.size)
   claim if succeeds {
     every code: Code {
-      result.has(code) == @is_free(code, @site(position), position)
+      result.has(code)
+        == (@is_free(code, @site(position), position) and not @is_near_partner(position))
     }
   }
 
   if not 0 <= position < @codes.size { fail NoSuchChannel { position } }
+  @own_free_codes(position)
+}
+
+fn Directory.own_free_codes(self, position: Size) -> CodeSet {
+  if @is_near_partner(position) { return CodeSet() }
   @free_codes(@index.site_of(position), position)
 }
 

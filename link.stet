@@ -33,3 +33,20 @@ pub fn Directory.partner_of(self, position: Int) -> Size? fails NoSuchChannel {
   if not 0 <= position < @codes.size { fail NoSuchChannel { position } }
   @partners.get(position)
 }
+
+// Says whether a channel has a partner that's also its neighbor. The two are then always flagged.
+fn Directory.is_near_partner(self, position: Size) -> Bool {
+  partner = @partners.get(position) else return false
+  site = @index.site_of(position) else return true
+  @index.is_neighbor(partner, site)
+}
+
+// A channel's partner, for claims to name. It's none for a position that doesn't exist.
+pub spec fn Directory.partner(self, position: Size) -> Size? { @partners.get(position) }
+
+// Returns these codes with a new one for a channel and for its partner.
+pub spec fn Directory.recoded(self, codes: [Code], position: Size, code: Code) -> [Code] {
+  require position < codes.size == @codes.size
+
+  codes.with_item_at(position, code).with_item_at(@partner(position) else position, code)
+}

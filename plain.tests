@@ -75,9 +75,24 @@ pub fn flagged_pairs(channels: [Channel]) -> List<(Size, Size)> {
   pairs
 }
 
-// The proposed channel takes the place of the one at `own`, if there is one.
-pub fn free_codes(channels: [Channel], site: Site?, own: Size? = none) -> List<Code> {
-  Code.all.filter(code => flagged_with(channels, Channel { code, site }).all(other => other == own))
+pub fn free_codes_at(channels: [Channel], site: Site?) -> List<Code> {
+  Code.all.filter(code => flagged_with(channels, Channel { code, site }).is_empty())
+}
+
+pub fn recode(edit channels: List<Channel>, position: Size, code: Code) {
+  channels[position].code = code
+  if channels[position].partner is some(partner) { channels[partner].code = code }
+}
+
+// Tries each code, to see whether the channel is then flagged with another.
+pub fn free_codes_for(channels: [Channel], position: Size) -> List<Code> {
+  var trial = copy channels, free = List<Code>()
+  for code in Code.all {
+    recode(edit trial, position, code)
+    if flagged_with(trial, trial[position]).all(other => other == position) { free.push(code) }
+  }
+
+  free
 }
 
 pub fn repair(edit channels: List<Channel>) -> Repair {
@@ -86,7 +101,7 @@ pub fn repair(edit channels: List<Channel>) -> Repair {
     channel = channels[position]
     if flagged_with(channels, channel).all(other => other >= position) { continue }
 
-    free = free_codes(channels, channel.site, position)
+    free = free_codes_for(channels, position)
     if free.min_by(code => code.number) is some(new_code) {
       report.changes.push(Change { position, old_code: channel.code, new_code })
       channels[position].code = new_code

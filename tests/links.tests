@@ -1,5 +1,5 @@
 // Directories with linked channels, from outside the package.
-import dcs { Code, Directory, LinkError, NoSuchChannel }
+import dcs { Code, Directory, LinkError, NoSuchChannel, Site }
 import ../plain { Channel, directory_of, pairs_of, usual_site }
 
 // The channel is at the usual place, and its frequency is in kilohertz.
@@ -60,4 +60,29 @@ test "a refused link says why" {
   expect "{LinkError.same_channel}" == "a channel can't be linked to itself"
   expect "{LinkError.has_partner(1)}" == "channel 1 already has a partner"
   expect "{LinkError.codes_differ}" == "the two channels have different codes"
+}
+
+test "recoding either linked channel recodes both" {
+  var directory = with_repeater()
+  directory.recode(each(2, 1), :d114)
+  expect directory.codes == [:d023, :d114, :d114]
+  expect pairs_of(directory).is_empty()
+  expect directory.clashing_with(:d114) == [1, 2]
+  expect directory.clashing_with(:d047) == [0]
+  expect partners_of(directory) == [none, 2, 1]
+}
+
+test "a linked channel's free codes are those of its own site" {
+  expect with_repeater().free_codes_for(1).complement().codes() == [:d023, :d047]
+  expect with_repeater().free_codes_for(2).size() == 104
+}
+
+test "partners that are neighbors are flagged whatever their code, so none is free" {
+  site: Site? = each(usual_site(), none)
+  var directory = directory_of([on(146_940, :d023), Channel { code: :d023, site }])
+  directory.link(0, 1)
+  expect directory.free_codes_for(each(0, 1)).is_empty()
+
+  directory.recode(0, :d114)
+  expect pairs_of(directory) == [(0, 1)]
 }

@@ -229,7 +229,7 @@ test "a directory agrees with a plain list of channels" (steps: Steps) {
         position = Int(choice) % (channels.size + 1)
         if position < channels.size {
           directory.recode(position, code)
-          channels[position].code = code
+          plain.recode(edit channels, position, code)
         } else {
           expect directory.recode(position, code) fails NoSuchChannel { position }
         }
@@ -241,7 +241,7 @@ test "a directory agrees with a plain list of channels" (steps: Steps) {
           == plain.flagged_with(channels, Channel { code, site: spot.site() })
         expect directory.clashing_with(code) == plain.flagged_with(channels, Channel { code })
         expect directory.free_codes_at(spot.site()).codes()
-          == plain.free_codes(channels, spot.site())
+          == plain.free_codes_at(channels, spot.site())
       }
     }
   }
@@ -250,7 +250,6 @@ test "a directory agrees with a plain list of channels" (steps: Steps) {
   expect directory.codes == channels.map(channel => channel.code)
   for position, channel in channels {
     expect directory.site_of(position) == channel.site
-    expect directory.free_codes_for(position).codes()
-      == plain.free_codes(channels, channel.site, position)
+    expect directory.free_codes_for(position).codes() == plain.free_codes_for(channels, position)
   }
 }
