@@ -80,18 +80,30 @@ pub fn Directory.recode(edit self, position: Int, code: Code) fails NoSuchChanne
 
   if not 0 <= position < @codes.size { fail NoSuchChannel { position } }
   @set_code(position, code)
-  if @partners.get(position) is some(partner) { @set_code(partner, code) }
 }
 
+// Gives a channel and its partner a code.
 fn Directory.set_code(edit self, position: Size, code: Code) {
   proved require position < @codes.size
 
-  claim @codes == (old @codes).with_item_at(position, code)
-  claim identical(@index, old @index)
+  claim @codes == (old self).recoded(old @codes, position, code)
+  claim identical(@index, old @index) and identical(@partners, old @partners)
 
-  remove_member(edit @groups[group_of(@codes[position])], position)
-  insert_member(edit @groups[group_of(code)], position)
-  @codes[position] = code
+  regroup(edit @codes, edit @groups, position, code)
+  if @partners.get(position) is some(partner) { regroup(edit @codes, edit @groups, partner, code) }
+}
+
+// Changes one code, and moves its position to the new code's group.
+fn regroup(edit codes: List<Code>, edit groups: List<List<Size>>, position: Size, code: Code) {
+  proved require position < codes.size and groups.size == code_count
+  proved require every group, members in groups { lists_group(members, group, codes) }
+
+  claim codes == (old codes).with_item_at(position, code) and groups.size == code_count
+  claim every group, members in groups { lists_group(members, group, codes) }
+
+  remove_member(edit groups[group_of(codes[position])], position)
+  insert_member(edit groups[group_of(code)], position)
+  codes[position] = code
 }
 
 fn remove_member(edit members: List<Size>, position: Size) {

@@ -44,6 +44,10 @@ fn Directory.is_near_partner(self, position: Size) -> Bool {
 // A channel's partner, for claims to name. It's none for a position that doesn't exist.
 pub spec fn Directory.partner(self, position: Size) -> Size? { @partners.get(position) }
 
+pub spec fn Directory.has_no_links(self) -> Bool {
+  every position: Size { @partner(position) is none }
+}
+
 // Returns these codes with a new one for a channel and for its partner.
 pub spec fn Directory.recoded(self, codes: [Code], position: Size, code: Code) -> [Code] {
   require position < codes.size == @codes.size

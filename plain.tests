@@ -101,14 +101,31 @@ pub fn repair(edit channels: List<Channel>) -> Repair {
     channel = channels[position]
     if flagged_with(channels, channel).all(other => other >= position) { continue }
 
-    free = free_codes_for(channels, position)
+    var free = free_codes_for(channels, position), changing: List<Size> = [position]
+    if channel.partner is some(partner) {
+      // A channel that a repair recodes has to end up flagged with none, and that goes for both.
+      harmless = free_codes_for(channels, partner)
+      free.retain(code => harmless.has(code))
+      changing.push(partner)
+    }
+
     if free.min_by(code => code.number) is some(new_code) {
-      report.changes.push(Change { position, old_code: channel.code, new_code })
-      channels[position].code = new_code
+      for changed in changing {
+        report.changes.push(Change {
+          position: changed,
+          old_code: channels[changed].code,
+          new_code,
+        })
+
+        channels[changed].code = new_code
+      }
+
+      report.stuck.retain(other => not changing.has(other))
     } else {
       report.stuck.push(position)
     }
   }
 
+  report.changes.sort_by(change => change.position)
   report
 }

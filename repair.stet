@@ -4,15 +4,19 @@ part of dcs
 
 pub data Change { position: Size, old_code: Code, new_code: Code }
 
-// Both lists are in rising order of position. A stuck channel is still flagged with an earlier one.
+// Both lists are in rising order of position. A stuck channel had no free code in its turn, and
+// still has the code that it began with.
 pub data Repair { changes: List<Change>, stuck: List<Size> }
 
 // Takes the channels once, in order, and gives each that's flagged with an earlier one its lowest
-// free code. If none is free, the channel keeps its code and is stuck.
+// free code. A linked channel and its partner both get the lowest that's free for both. If there's
+// none, the channel keeps its code and is stuck.
 pub fn Directory.repair(edit self) -> Repair {
   claim @codes.size == old @codes.size and @has_sites_of(old self)
-  claim every position in 0..@codes.size {
-    had_its_turn(old self, @codes, position, result.stuck.has(position))
+  claim if (old self).has_no_links() {
+    every position in 0..@codes.size {
+      had_its_turn(old self, @codes, position, result.stuck.has(position))
+    }
   }
 
   claim lists_changes(result.changes, old @codes, @codes)
@@ -27,44 +31,42 @@ pub fn Directory.repair(edit self) -> Repair {
     }
   }
 
-  spec before = self
-  var changes = List<Change>(), stuck = List<Size>()
+  old_codes = copy @codes
+  var stuck = List<Size>()
   for position in 0..@codes.size {
-    // The earlier channels have their final codes, and the rest are as they were.
-    invariant every later in position..@codes.size { @codes[later] == before.codes[later] }
-    invariant every done in 0..position { had_its_turn(before, @codes, done, stuck.has(done)) }
-    invariant is_rising(stuck) and every done in stuck { done < position }
-
-    spec now = self
-    proof turn_is_recorded(before, now, now.codes, position)
     if not @is_flagged_with_earlier(position) { continue }
 
-    if @free_codes(@index.site_of(position), position).first() is some(new_code) {
-      changes.push(Change { position, old_code: @codes[position], new_code })
+    if @free_codes_with_partner(position).first() is some(new_code) {
       @set_code(position, new_code)
-      proof turn_is_recorded(before, now, @codes, position)
-      prove had_its_turn(before, @codes, position, false)
-      prove every done in 0..position { had_its_turn(before, @codes, done, stuck.has(done)) } by {
-        turn_is_settled(before, now.codes, @codes, done, stuck.has(done))
-      }
     } else {
-      prove had_its_turn(before, @codes, position, true)
       stuck.push(position)
     }
   }
 
-  prove every pair: Pair {
-    if @flags(pair) {
-      before.flags(pair)
-        and stuck.has(pair.second)
-        and @codes[pair.first] == before.codes[pair.first]
-        and @codes[pair.second] == before.codes[pair.second]
-    }
-  } by {
-    flagged_pair_was_left_alone(before, self, stuck, pair)
+  // A channel that was stuck may have changed since, in its partner's turn.
+  stuck.retain(position => @codes[position] == old_codes[position])
+  Repair { changes: changes_between(old_codes, @codes), stuck }
+}
+
+// A code that's free for just one of two partners would get the other flagged.
+fn Directory.free_codes_with_partner(self, position: Size) -> CodeSet {
+  free = @own_free_codes(position)
+  partner = @partners.get(position) else return free
+  free.intersection(@own_free_codes(partner))
+}
+
+fn changes_between(before: [Code], after: [Code]) -> List<Change> {
+  proved require before.size == after.size
+
+  claim lists_changes(result, before, after)
+
+  var changes = List<Change>()
+  for position, new_code in after {
+    old_code = before[position]
+    if new_code != old_code { changes.push(Change { position, old_code, new_code }) }
   }
 
-  Repair { changes, stuck }
+  changes
 }
 
 fn Directory.is_flagged_with_earlier(self, position: Size) -> Bool {
@@ -78,7 +80,8 @@ fn Directory.is_flagged_with_earlier(self, position: Size) -> Bool {
   candidates.any(other => @is_flagged_with(other, code, site) and other < position)
 }
 
-// Says whether a channel was treated as `repair` says, given the codes that the repair ended with.
+// Says whether a channel in a directory with no links was treated as `repair` says, given the codes
+// that the repair ended with.
 pub spec fn had_its_turn(before: Directory, after: [Code], position: Size, is_stuck: Bool) -> Bool {
   opaque
 

@@ -1,5 +1,5 @@
 // Directories with linked channels, from outside the package.
-import dcs { Code, Directory, LinkError, NoSuchChannel, Site }
+import dcs { Change, Code, Directory, LinkError, NoSuchChannel, Repair, Site }
 import ../plain { Channel, directory_of, pairs_of, usual_site }
 
 // The channel is at the usual place, and its frequency is in kilohertz.
@@ -85,4 +85,105 @@ test "partners that are neighbors are flagged whatever their code, so none is fr
 
   directory.recode(0, :d114)
   expect pairs_of(directory) == [(0, 1)]
+}
+
+fn change(position: Size, old_code: Code, new_code: Code) -> Change {
+  Change { position, old_code, new_code }
+}
+
+test "a repair changes a channel's partner with it" {
+  var linked = with_repeater(), unlinked = three_channels()
+  expect linked.repair()
+    == Repair { changes: [change(1, :d047, :d025), change(2, :d047, :d025)], stuck: [] }
+  expect pairs_of(linked).is_empty()
+  expect unlinked.repair() == Repair { changes: [change(1, :d047, :d025)], stuck: [] }
+}
+
+test "an earlier partner changes too, and the changes stay in rising order" {
+  var directory = directory_of([
+    on(146_340, :d114),
+    on(147_000, :d023),
+    on(147_000, :d047),
+    on(146_940, :d114),
+    on(146_940, :d114),
+  ])
+  directory.link(0, 4)
+  changes = [change(0, :d114, :d023), change(2, :d047, :d025), change(4, :d114, :d023)]
+  expect directory.repair() == Repair { changes, stuck: [] }
+}
+
+test "a stuck channel's partner keeps its code, and isn't stuck" {
+  var directory = directory_of(List.filled(53, on(146_940, :d023)) + [on(146_340, :d023)])
+  directory.link(52, 53)
+  repair = directory.repair()
+  expect repair.changes.map(changed => changed.position) == List.filled_by(51, at => at + 1)
+  expect repair.stuck == [52]
+  expect directory.codes[52..] == [:d023, :d023]
+}
+
+test "a repair passes over a code that would get the partner flagged" {
+  var directory =
+    directory_of([on(146_340, :d244), on(146_940, :d023), on(146_940, :d047), on(146_340, :d047)])
+  directory.link(2, 3)
+  expect directory.free_codes_for(2).first() == Code.d025
+  expect directory.repair()
+    == Repair { changes: [change(2, :d047, :d026), change(3, :d047, :d026)], stuck: [] }
+  expect pairs_of(directory).is_empty()
+}
+
+// Returns 51 channels that don't clash, and leave only this code and its alias free.
+fn crowd_without(spare: Code, kilohertz: Int) -> List<Channel> {
+  codes =
+    Code.all.filter(code => code.number < code.inverse().number and not code.clashes_with(spare))
+  codes.map(code => on(kilohertz, code))
+}
+
+test "a channel is stuck if each of its free codes would get its partner flagged" {
+  var directory = directory_of(
+    crowd_without(:d023, 146_340) + [on(146_340, :d023), on(146_940, :d023), on(146_940, :d023)]
+  )
+  directory.link(51, 53)
+  expect directory.free_codes_for(53).size() == 102
+  expect directory.repair() == Repair { changes: [], stuck: [53] }
+  expect pairs_of(directory) == [(52, 53)]
+}
+
+test "a repair leaves partners that are neighbors alone, and recodes others around them" {
+  site: Site? = each(usual_site(), none)
+  var directory = directory_of(List.filled(3, Channel { code: :d023, site }))
+  directory.link(0, 1)
+  expect directory.repair() == Repair { changes: [change(2, :d023, :d025)], stuck: [1] }
+  expect pairs_of(directory) == [(0, 1)]
+}
+
+test "a channel that was stuck, and then changes with its partner, is listed only as changed" {
+  // Channel 51 overlaps the crowd and 53, which has the one code left until its own turn.
+  var directory = directory_of(
+    crowd_without(:d026, 146_940) + [
+      on(146_950, :d023),
+      on(146_970, :d026),
+      on(146_960, :d026),
+      on(146_340, :d023),
+      on(146_340, :d023),
+    ]
+  )
+  var unlinked = copy directory
+  expect unlinked.repair().stuck == [51]
+
+  directory.link(51, 55)
+  changes = [change(51, :d023, :d026), change(53, :d026, :d025), change(55, :d023, :d026)]
+  expect directory.repair() == Repair { changes, stuck: [] }
+  expect pairs_of(directory).is_empty()
+}
+
+test "a stuck channel stays listed when the one that it clashed with changes later" {
+  // Channel 52 overlaps the crowd and 51.
+  var directory = directory_of(
+    crowd_without(:d023, 146_940)
+      + [on(146_960, :d023), on(146_950, :d023), on(146_340, :d023), on(146_340, :d023)]
+  )
+  directory.link(51, 54)
+  expect directory.repair()
+    == Repair { changes: [change(51, :d023, :d025), change(54, :d023, :d025)], stuck: [52] }
+  expect pairs_of(directory).is_empty()
 }
