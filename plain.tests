@@ -79,6 +79,11 @@ pub fn free_codes_at(channels: [Channel], site: Site?) -> List<Code> {
   Code.all.filter(code => flagged_with(channels, Channel { code, site }).is_empty())
 }
 
+pub fn link(edit channels: List<Channel>, one: Size, other: Size) {
+  channels[one].partner = other
+  channels[other].partner = one
+}
+
 pub fn recode(edit channels: List<Channel>, position: Size, code: Code) {
   channels[position].code = code
   if channels[position].partner is some(partner) { channels[partner].code = code }

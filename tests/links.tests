@@ -1,5 +1,6 @@
 // Directories with linked channels, from outside the package.
 import dcs { Change, Code, Directory, LinkError, NoSuchChannel, Repair, Site }
+import random
 import ../plain { Channel, directory_of, pairs_of, usual_site }
 
 // The channel is at the usual place, and its frequency is in kilohertz.
@@ -186,4 +187,30 @@ test "a stuck channel stays listed when the one that it clashed with changes lat
   expect directory.repair()
     == Repair { changes: [change(51, :d023, :d025), change(54, :d023, :d025)], stuck: [52] }
   expect pairs_of(directory).is_empty()
+}
+
+// The partners are anywhere in the order. A few are neighbors, and there are too few codes for all.
+test "a crowded repair with links agrees with the plain one, and does no harm" {
+  var rng = random.new(each(0..4))
+  var channels = List.filled_by(240, _ => on(146_940 + rng.below(60), Code.all[rng.below(20)]))
+  var order = List.filled_by(channels.size, position => position)
+  rng.shuffle(edit order)
+  for ends in order[..160].chunks(2) {
+    channels[ends[1]].code = channels[ends[0]].code
+    plain.link(edit channels, ends[0], ends[1])
+  }
+
+  var directory = directory_of(channels)
+  before = Set.of(pairs_of(directory))
+  repair = directory.repair()
+  expect repair == plain.repair(edit channels)
+  expect directory.codes == channels.map(channel => channel.code)
+
+  changed = repair.changes.map(each => each.position)
+  expect changed.any(position => channels[position].partner is not none)
+  expect repair.stuck.any(position => channels[position].partner is not none)
+  for (first, second) in pairs_of(directory) {
+    expect before.has((first, second)) and repair.stuck.has(second)
+    expect not changed.has(first) and not changed.has(second)
+  }
 }

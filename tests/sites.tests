@@ -1,5 +1,5 @@
 // Directories whose channels have sites, from outside the package.
-import dcs { Change, Code, CodeSet, Directory, NoSuchChannel, Repair, Site, SiteError }
+import dcs { Change, Code, CodeSet, Directory, LinkError, NoSuchChannel, Repair, Site, SiteError }
 import random
 import ../plain { Channel, directory_of, pairs_of, usual_site }
 
@@ -213,7 +213,13 @@ fn Spot.site(self) -> Site? {
   usual_site(band.frequency, band.width, place.latitude, reach: place.reach)
 }
 
-type Step = add(CrowdedCode, Spot) | look_up(CrowdedCode, Spot) | recode(u8, CrowdedCode) | repair
+type Step =
+  | add(CrowdedCode, Spot)
+  | look_up(CrowdedCode, Spot)
+  | recode(u8, CrowdedCode)
+  | add_partner(u8, Spot)
+  | repair
+
 type Steps = List<Step> where it.size <= 64
 
 test "a directory agrees with a plain list of channels" (steps: Steps) {
@@ -235,6 +241,21 @@ test "a directory agrees with a plain list of channels" (steps: Steps) {
         }
       }
 
+      // The new channel has the code of an earlier one, so that a link is often allowed.
+      :add_partner(choice, spot) => {
+        if channels.is_empty() { continue }
+        earlier = Int(choice) % channels.size
+        later = channels.size
+        directory.add_at(channels[earlier].code, spot.site())
+        channels.push(Channel { code: channels[earlier].code, site: spot.site() })
+        if channels[earlier].partner is none {
+          directory.link(later, earlier)
+          plain.link(edit channels, later, earlier)
+        } else {
+          expect directory.link(later, earlier) fails LinkError.has_partner(earlier)
+        }
+      }
+
       :repair => expect directory.repair() == plain.repair(edit channels)
       :look_up(code, spot) => {
         expect directory.clashing_at(code, spot.site())
@@ -250,6 +271,7 @@ test "a directory agrees with a plain list of channels" (steps: Steps) {
   expect directory.codes == channels.map(channel => channel.code)
   for position, channel in channels {
     expect directory.site_of(position) == channel.site
+    expect directory.partner_of(position) == channel.partner
     expect directory.free_codes_for(position).codes() == plain.free_codes_for(channels, position)
   }
 }
