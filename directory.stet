@@ -14,6 +14,13 @@ pub type Directory {
   claim @groups.size == code_count
   claim every group, members in @groups { lists_group(members, group, @codes) }
   claim @index.sites.size <= @codes.size
+  claim every position, partner in @partners {
+    position < @codes.size
+      and partner < @codes.size
+      and partner != position
+      and @partners.get(partner) == position
+      and @codes[partner] == @codes[position]
+  }
 
 // The positions of two neighbors that can open each other's squelch. The first is the lower.
 pub data Pair { first: Size, second: Size }
@@ -35,6 +42,7 @@ fn group_of(code: Code) -> Size {
 pub fn Directory.new() -> Directory {
   claim result.codes.is_empty()
   claim every position: Size { result.site(position) is none }
+  claim result.has_no_links()
 
   Directory { codes: [], groups: List.filled(code_count, List<Size>()), index: SiteIndex {} }
 }
@@ -43,6 +51,7 @@ pub fn Directory.new() -> Directory {
 pub fn Directory.of(codes: [Code]) -> Directory {
   claim result.codes == codes
   claim every position: Size { result.site(position) is none }
+  claim result.has_no_links()
 
   var directory = Directory()
   for code in codes { directory.add(code) }
@@ -53,6 +62,7 @@ pub fn Directory.of(codes: [Code]) -> Directory {
 pub fn Directory.add(edit self, code: Code) {
   claim @codes == old @codes + [code]
   claim @has_sites_of(old self) and @site(old @codes.size) is none
+  claim @has_links_of(old self)
 
   @groups[group_of(code)].push(@codes.size)
   @codes.push(code)
@@ -65,6 +75,8 @@ pub fn Directory.add_at(edit self, code: Code, site: Site?) {
     @site(other) == if other == old @codes.size { site } else { (old self).site(other) }
   }
 
+  claim @has_links_of(old self)
+
   position = @codes.size
   @add(code)
   if site is some(known) { @index.add(position, known) }
@@ -76,7 +88,7 @@ pub fn Directory.recode(edit self, position: Int, code: Code) fails NoSuchChanne
   claim succeeds == (0 <= position < old @codes.size)
   claim if succeeds { @codes == (old self).recoded(old @codes, position, code) }
   claim if fails { identical(self, old self) }
-  claim @has_sites_of(old self)
+  claim @has_sites_of(old self) and @has_links_of(old self)
 
   if not 0 <= position < @codes.size { fail NoSuchChannel { position } }
   @set_code(position, code)
@@ -194,11 +206,29 @@ pub fn Directory.free_codes_for(self, position: Int) -> CodeSet fails NoSuchChan
     }
   }
 
+  // A code is free just when recoding to it would leave the channel flagged with none.
+  claim if succeeds {
+    every code: Code {
+      result.has(code) == @is_clear(@recoded(@codes, position, code), position)
+    }
+  }
+
   if not 0 <= position < @codes.size { fail NoSuchChannel { position } }
   @own_free_codes(position)
 }
 
 fn Directory.own_free_codes(self, position: Size) -> CodeSet {
+  proved require position < @codes.size
+
+  claim every code: Code {
+    result.has(code)
+      == (@is_free(code, @site(position), position) and not @is_near_partner(position))
+  }
+
+  claim every code: Code {
+    result.has(code) == @is_clear(@recoded(@codes, position, code), position)
+  }
+
   if @is_near_partner(position) { return CodeSet() }
   @free_codes(@index.site_of(position), position)
 }
@@ -316,6 +346,19 @@ pub spec fn Directory.would_flag(self, code: Code, site: Site?, position: Size) 
 
 pub spec fn Directory.is_free(self, code: Code, site: Site?, ignored: Size?) -> Bool {
   every position in 0..@codes.size { position == ignored or not @would_flag(code, site, position) }
+}
+
+// Says whether two channels would be flagged, if the directory had these codes.
+pub spec fn Directory.would_clash(self, codes: [Code], one: Size, other: Size) -> Bool {
+  one < codes.size
+    and other < codes.size
+    and one != other
+    and codes[one].clashes_with(codes[other])
+    and are_neighbors(@site(one), @site(other))
+}
+
+pub spec fn Directory.is_clear(self, codes: [Code], position: Size) -> Bool {
+  every other in 0..codes.size { not @would_clash(codes, position, other) }
 }
 
 pub spec fn Directory.flags(self, pair: Pair) -> Bool {

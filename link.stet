@@ -17,6 +17,30 @@ pub LinkError is Shown {
 
 // Makes each of two channels the other's partner, for good.
 pub fn Directory.link(edit self, one: Int, other: Int) fails NoSuchChannel | LinkError {
+  claim if not 0 <= one < old @codes.size {
+    fails NoSuchChannel { position: one }
+  } else if not 0 <= other < old @codes.size {
+    fails NoSuchChannel { position: other }
+  } else if one == other {
+    fails LinkError.same_channel
+  } else if (old self).partner(one) is not none {
+    fails LinkError.has_partner(one)
+  } else if (old self).partner(other) is not none {
+    fails LinkError.has_partner(other)
+  } else if (old @codes)[one] != (old @codes)[other] {
+    fails LinkError.codes_differ
+  } else {
+    succeeds and @partner(one) == other and @partner(other) == one
+  }
+
+  claim every position: Size {
+    position == one or position == other or @partner(position) == (old self).partner(position)
+  }
+
+  claim if fails { identical(self, old self) }
+  claim @codes == old @codes and @has_sites_of(old self)
+  claim every pair: Pair { @flags(pair) == (old self).flags(pair) }
+
   if not 0 <= one < @codes.size { fail NoSuchChannel { position: one } }
   if not 0 <= other < @codes.size { fail NoSuchChannel { position: other } }
   if one == other { fail LinkError.same_channel }
@@ -30,12 +54,18 @@ pub fn Directory.link(edit self, one: Int, other: Int) fails NoSuchChannel | Lin
 
 // Returns the position of the channel that this one is linked to, if there is one.
 pub fn Directory.partner_of(self, position: Int) -> Size? fails NoSuchChannel {
+  claim succeeds == (0 <= position < @codes.size)
+  claim if succeeds { result == @partner(position) }
+
   if not 0 <= position < @codes.size { fail NoSuchChannel { position } }
   @partners.get(position)
 }
 
 // Says whether a channel has a partner that's also its neighbor. The two are then always flagged.
 fn Directory.is_near_partner(self, position: Size) -> Bool {
+  claim result
+    == (@partner(position) is some(partner) and are_neighbors(@site(position), @site(partner)))
+
   partner = @partners.get(position) else return false
   site = @index.site_of(position) else return true
   @index.is_neighbor(partner, site)
@@ -43,6 +73,10 @@ fn Directory.is_near_partner(self, position: Size) -> Bool {
 
 // A channel's partner, for claims to name. It's none for a position that doesn't exist.
 pub spec fn Directory.partner(self, position: Size) -> Size? { @partners.get(position) }
+
+pub spec fn Directory.has_links_of(self, other: Directory) -> Bool {
+  every position: Size { @partner(position) == other.partner(position) }
+}
 
 pub spec fn Directory.has_no_links(self) -> Bool {
   every position: Size { @partner(position) is none }
@@ -53,4 +87,12 @@ pub spec fn Directory.recoded(self, codes: [Code], position: Size, code: Code) -
   require position < codes.size == @codes.size
 
   codes.with_item_at(position, code).with_item_at(@partner(position) else position, code)
+}
+
+pub proof fn partners_share_a_code(directory: Directory, position: Size) {
+  claim if directory.partner(position) is some(partner) {
+    partner != position
+      and directory.partner(partner) == position
+      and directory.codes[partner] == directory.codes[position]
+  }
 }

@@ -12,7 +12,13 @@ pub data Repair { changes: List<Change>, stuck: List<Size> }
 // free code. A linked channel and its partner both get the lowest that's free for both. If there's
 // none, the channel keeps its code and is stuck.
 pub fn Directory.repair(edit self) -> Repair {
-  claim @codes.size == old @codes.size and @has_sites_of(old self)
+  claim @codes.size == old @codes.size and @has_sites_of(old self) and @has_links_of(old self)
+  claim @codes == (old self).codes_after_turns(@codes.size)
+  claim every position in 0..@codes.size {
+    result.stuck.has(position)
+      == ((old self).is_stuck_in_turn(position) and @codes[position] == (old @codes)[position])
+  }
+
   claim if (old self).has_no_links() {
     every position in 0..@codes.size {
       had_its_turn(old self, @codes, position, result.stuck.has(position))
@@ -31,9 +37,16 @@ pub fn Directory.repair(edit self) -> Repair {
     }
   }
 
+  spec before = self
   old_codes = copy @codes
   var stuck = List<Size>()
   for position in 0..@codes.size {
+    invariant @codes.size == before.codes.size and @has_sites_of(before) and @has_links_of(before)
+    invariant @codes == before.codes_after_turns(position)
+    invariant is_rising(stuck) and every done in stuck { done < position }
+    invariant every done in 0..position { stuck.has(done) == before.is_stuck_in_turn(done) }
+
+    proof turn_is_followed(before, self, position)
     if not @is_flagged_with_earlier(position) { continue }
 
     if @free_codes_with_partner(position).first() is some(new_code) {
@@ -45,11 +58,28 @@ pub fn Directory.repair(edit self) -> Repair {
 
   // A channel that was stuck may have changed since, in its partner's turn.
   stuck.retain(position => @codes[position] == old_codes[position])
+
+  prove every pair: Pair {
+    if @flags(pair) {
+      before.flags(pair)
+        and stuck.has(pair.second)
+        and @codes[pair.first] == before.codes[pair.first]
+        and @codes[pair.second] == before.codes[pair.second]
+    }
+  } by {
+    flagged_pair_was_left_alone(before, @codes.size, pair.first, pair.second)
+  }
+
+  proof turns_without_links(before, @codes.size)
   Repair { changes: changes_between(old_codes, @codes), stuck }
 }
 
 // A code that's free for just one of two partners would get the other flagged.
 fn Directory.free_codes_with_partner(self, position: Size) -> CodeSet {
+  proved require position < @codes.size
+
+  claim every code: Code { result.has(code) == @is_suitable(@codes, position, code) }
+
   free = @own_free_codes(position)
   partner = @partners.get(position) else return free
   free.intersection(@own_free_codes(partner))
@@ -73,11 +103,59 @@ fn Directory.is_flagged_with_earlier(self, position: Size) -> Bool {
   require position < @codes.size
 
   claim result == any other in 0..position { @would_flag(@codes[position], @site(position), other) }
+  claim result == @clashes_with_earlier(@codes, position)
 
   code = @codes[position]
   site = @index.site_of(position) else return @clashing_with(code).first() != position
   candidates = @index.candidates(site, @codes.size)
   candidates.any(other => @is_flagged_with(other, code, site) and other < position)
+}
+
+// Returns the codes that a repair has reached once this many channels have had their turns.
+pub spec fn Directory.codes_after_turns(self, turns: Size) -> [Code] {
+  require turns <= @codes.size
+
+  claim result.size == @codes.size
+
+  if turns == 0 { return @codes }
+  position = turns - 1
+  codes = @codes_after_turns(position)
+  if @clashes_with_earlier(codes, position) and @lowest_suitable(codes, position) is some(code) {
+    @recoded(codes, position, code)
+  } else {
+    codes
+  }
+}
+
+pub spec fn Directory.is_stuck_in_turn(self, position: Size) -> Bool {
+  require position < @codes.size
+
+  codes = @codes_after_turns(position)
+  @clashes_with_earlier(codes, position) and @lowest_suitable(codes, position) is none
+}
+
+pub spec fn Directory.clashes_with_earlier(self, codes: [Code], position: Size) -> Bool {
+  opaque
+
+  any other in 0..position { @would_clash(codes, position, other) }
+}
+
+pub spec fn Directory.lowest_suitable(self, codes: [Code], position: Size) -> Code? {
+  opaque
+
+  require position < codes.size == @codes.size
+
+  Code.all.first_where(code => @is_suitable(codes, position, code))
+}
+
+// Says whether recoding a channel would leave both it and any partner flagged with none.
+pub spec fn Directory.is_suitable(self, codes: [Code], position: Size, code: Code) -> Bool {
+  opaque
+
+  require position < codes.size == @codes.size
+
+  after = @recoded(codes, position, code)
+  @is_clear(after, position) and @is_clear(after, @partner(position) else position)
 }
 
 // Says whether a channel in a directory with no links was treated as `repair` says, given the codes
