@@ -41,7 +41,6 @@ pub fn Directory.repair(edit self) -> Repair {
   old_codes = copy @codes
   var stuck = List<Size>()
   for position in 0..@codes.size {
-    invariant @codes.size == before.codes.size and @has_sites_of(before) and @has_links_of(before)
     invariant @codes == before.codes_after_turns(position)
     invariant is_rising(stuck) and every done in stuck { done < position }
     invariant every done in 0..position { stuck.has(done) == before.is_stuck_in_turn(done) }

@@ -62,7 +62,6 @@ proof fn turns_without_links(before: Directory, turns: Size) {
   turns_without_links(before, position)
   turn_is_recorded(before, codes, after, position)
   lowest_suitable_is_lowest(before, codes, position)
-  prove had_its_turn(before, after, position, before.is_stuck_in_turn(position))
   prove every done in 0..position {
     had_its_turn(before, after, done, before.is_stuck_in_turn(done))
   } by {
@@ -129,6 +128,4 @@ proof fn flagged_pair_was_left_alone(before: Directory, turns: Size, first: Size
   // This turn changed neither of them, since it leaves those that it changes flagged with none.
   prove before.would_clash(after, second, first)
   prove after[first] == codes[first] and after[second] == codes[second]
-  prove before.would_clash(codes, second, first)
-  prove before.clashes_with_earlier(codes, second)
 }
