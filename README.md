@@ -7,8 +7,10 @@ Add the package to your project with `stet add PATH/TO/THIS/FOLDER radio/dcs`, a
 ```stet
 import radio/dcs { Code, Directory, Site }
 
-// A site on 146.94 MHz, 12.5 kHz wide, along 105 W, with a reach of 50 km.
-fn site_at(latitude: Int) -> Site { Site(146_940_000, 12_500, latitude, -105_000_000, 50_000) }
+// A site that's 12.5 kHz wide, along 105 W, with a reach of 50 km.
+fn site_at(latitude: Int, frequency: Int = 146_940_000) -> Site {
+  Site(frequency, 12_500, latitude, -105_000_000, 50_000)
+}
 
 fn main() {
   Console.print("{Code.d023.aliases()}")  // {023, 047}
@@ -18,13 +20,18 @@ fn main() {
   directory.add_at(:d047, site_at(40_500_000))  // This is 56 km away.
   directory.add_at(:d023, site_at(45_000_000))  // This is out of range of both.
 
+  // Channel 1 is a repeater's output. This is its input, which has to keep the same code.
+  directory.add_at(:d047, site_at(40_500_000, frequency: 146_340_000))
+  directory.link(1, 3)
+
   for pair in directory.flagged_pairs() {
     Console.print("channels {pair.first} and {pair.second} clash")  // channels 0 and 1 clash
   }
 
   repair = directory.repair()
   for change in repair.changes {
-    Console.print("channel {change.position} is now {change.new_code}")  // channel 1 is now 025
+    // This prints "channel 1 is now 025", and then "channel 3 is now 025".
+    Console.print("channel {change.position} is now {change.new_code}")
   }
 
   for position in repair.stuck { Console.print("channel {position} has no free code") }
@@ -43,7 +50,11 @@ A channel with no site is everyone's neighbor. A code is *free* for a channel if
 
 A repair takes the channels once, in order of position, and each sees the changes so far. One that's flagged with an earlier channel gets its lowest free code, counting its later neighbors too. If none is free, it keeps its code and is *stuck*.
 
-demo/main.stet does the whole job for a few named channels, with codes that it reads from text. Build it with `stet build demo/main.stet -o tmp/demo`, and run `tmp/demo`.
+Two channels with the same code can be *linked*, such as a repeater's input and output. Each is then the other's *partner* for good, and recoding either recodes both. In a repair, both get the lowest code that's free for both, even if the partner comes earlier, and both are listed as changed. If no code is free for both, the channel whose turn it is gets stuck. A stuck channel that then changes with its partner is listed only as changed. Any other stays listed, even if its clash goes away in a later turn.
+
+Give linked channels sites, on bands that don't overlap. Partners that are neighbors, as they are if either has no site, are flagged with each other whatever their code. So no code is free for them, and a repair can't recode them.
+
+demo/main.stet does the whole job for a few named channels, including a linked repeater, with codes that it reads from text. Build it with `stet build demo/main.stet -o tmp/demo`, and run `tmp/demo`.
 
 | Call | What it does |
 |-|-|
@@ -58,8 +69,10 @@ demo/main.stet does the whole job for a few named channels, with codes that it r
 | `directory.flagged_pairs()` | Lists each flagged pair, in order of position. |
 | `directory.clashing_with(code)` | Returns the channels that a code with no site would be flagged with, in rising order and constant time. |
 | `directory.clashing_at(code, site)` | Lists those that it would be flagged with at a site, in rising order. |
-| `directory.free_codes_at(site)`, `directory.free_codes_for(position)` | Return the set of free codes for a proposed channel, or for one that's in the directory. |
-| `directory.recode(position, code)` | Changes a channel's code, even to one that clashes. |
+| `directory.free_codes_at(site)`, `directory.free_codes_for(position)` | Return the set of free codes for a proposed channel, or for one that's in the directory. A linked channel's may still clash at its partner's site. |
+| `directory.recode(position, code)` | Changes a channel's code, and its partner's, even to one that clashes. |
+| `directory.link(one, other)` | Links two channels, and changes no code or flag. It fails with the first of these that applies, and then changes nothing: `NoSuchChannel`, or a `LinkError` that's `same_channel`, `has_partner(position)` or `codes_differ`. |
+| `directory.partner_of(position)` | Returns the position of a channel's partner, or none if it has no link. |
 | `directory.repair()` | Repairs the directory. It returns the `changes` (`position`, `old_code`, `new_code`) and the `stuck` positions, both in rising order. |
 | `CodeSet.of(codes)`, `CodeSet()` | Make a set, which has `has`, `add`, `union`, `intersection`, `complement`, `overlaps`, `is_empty`, `size`, `first` and `codes`. |
 | `set.mask`, `CodeSet.from_mask(mask)` | Convert to and from 128 bits. A code's bit is its position in `Code.all`. |
@@ -90,8 +103,9 @@ With no sites, listing the pairs of 10,000 random channels takes about 5 ms. But
 - Being neighbors is the same in both orders, and sites whose bands are apart or only touch are never neighbors. The rest of the rule for neighbors is only tested.
 - Two channels are flagged exactly when they're neighbors and their alias sets share a code, which is exactly when one aliases the other. That holds after any recoding too. Each pair is listed once, in order. `clashing_with` and `clashing_at` find just the channels that would be flagged, in rising order.
 - A code is free for a channel exactly when using it would get that channel flagged with no other.
-- Recoding changes that one code, and no site. A position is refused exactly when it doesn't exist, and then nothing changes.
-- A repair treats each channel as described above, changes no site, and returns just the changes that it made and the channels that were stuck, in rising order. It never makes a new flagged pair. A channel that it recodes ends up flagged with none, and the later channel of every pair still flagged is reported as stuck.
+- Two linked channels always have the same code, and each is the other's only partner. No call undoes a link, and only `link` makes one. It changes no code, site or flag, and is refused exactly when one of its four reasons applies, for the first of them. Then nothing changes.
+- Recoding changes that channel's code and its partner's, and no other code or site. A position is refused exactly when it doesn't exist, and then nothing changes.
+- A repair treats each channel as described above, changes no site, and returns just the changes that it made and the channels that were stuck, in rising order. It never makes a new flagged pair. A channel that it recodes ends up flagged with none, and the later channel of every pair still flagged is reported as stuck. All of that holds with links too.
 - `from_number` returns a code for its own number and for no other Int, and `decode` for its own word and no other.
 - `parse` returns a code exactly when the text is all octal digits, and they spell its number. There may be any number of leading zeros.
 - A set has a code exactly when that code's bit is set in its mask. `from_mask` refuses just the masks that have any of bits 104 to 127, and keeps every other one as it is, so any set reads back from its mask.
@@ -103,7 +117,7 @@ The proofs take the list of codes and `code.word()` as given, so they'd still ho
 ## What's only tested
 - That the list has the 104 codes that the tests spell out, and that each has the right Golay word and prints as its three digits. These are tried on all 104 codes.
 - That two sites are neighbors just when the rule says so. Distances are compared with the haversine formula on over 15,000 pairs of places, including the poles and the date line, at sums of reaches as close as 5 cm to the limit. Whole directories are compared with a plain model (plain.tests).
-- That 100,000 channels with sites are flagged and repaired in seconds (test/continent.stet).
+- That 100,000 channels with sites are flagged and repaired in seconds (test/continent.stet), and that 50,000 linked repeaters are repaired in seconds (test/repeaters.stet).
 - How a set is printed, which is tried on a set of each size and on generated sets.
 - That a directory of a million channels works, and that its lookups stay fast (test/large.stet). The times above are only measured.
 

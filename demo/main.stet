@@ -1,5 +1,5 @@
-// A program that uses the package. It gives a few channels their sites, flags the clashes, repairs
-// them, and finds a code for a new channel.
+// A program that uses the package. It gives a few channels their sites, links a repeater's output
+// and input, flags the clashes, repairs them, and finds a code for a new channel.
 import dcs { Code, Directory, Site }
 
 // A listing's spot is its frequency and latitude, if they're known.
@@ -12,7 +12,12 @@ const listings: List<Listing> = [
   Listing { name: "School buses", code: "025", spot: (146_940_000, 40_200_000) },
   Listing { name: "Far ranch", code: "023", spot: (146_940_000, 43_000_000) },
   Listing { name: "Ski lift", code: "114", spot: none },
+  Listing { name: "Quarry input", code: "047", spot: (146_340_000, 40_500_000) },
 ]
+
+// The quarry has a repeater. These are the positions of its output and its input.
+const quarry_output = 2
+const quarry_input = 6
 
 data NotAStandardCode { text: Text }
 
@@ -29,6 +34,11 @@ fn main() {
       code,
       listing.spot.map(((frequency, latitude)) => site_at(frequency, latitude)),
     )
+  }
+
+  directory.link(quarry_output, quarry_input)
+  if directory.partner_of(quarry_output) is some(partner) {
+    Console.print("{listings[quarry_output].name} is linked to {listings[partner].name}")
   }
 
   for pair in directory.flagged_pairs() {
