@@ -100,19 +100,21 @@ With no sites, listing the pairs of 10,000 random channels takes about 5 ms. But
 - A code's alias set has exactly the codes whose words are a rotation of its own, inverted or not. The build tries every pair of codes. `inverse` returns the set's one other code.
 - A rotation moves each bit to the right place, and never sets a bit above bit 22. `invert` flips all 23 bits.
 - A site is refused exactly when a number is out of range, for the first such number. Otherwise it keeps all five, and a channel's site reads back as it was added.
-- Being neighbors is the same in both orders, and sites whose bands are apart or only touch are never neighbors. The rest of the rule for neighbors is only tested.
+- Being neighbors is the same in both orders, and sites whose bands are apart or only touch are never neighbors.
 - Two channels are flagged exactly when they're neighbors and their alias sets share a code, which is exactly when one aliases the other. That holds after any recoding too. Each pair is listed once, in order. `clashing_with` and `clashing_at` find just the channels that would be flagged, in rising order.
-- A code is free for a channel exactly when using it would get that channel flagged with no other.
-- Two linked channels always have the same code, and each is the other's only partner. No call undoes a link, and only `link` makes one. It changes no code, site or flag, and is refused exactly when one of its four reasons applies, for the first of them. Then nothing changes.
+- A code is free for a channel exactly when using it would get that channel flagged with no other. It may still get the channel's partner flagged.
+- Two linked channels always have the same code, and each is the other's only partner. Only `link` makes a link, and no call undoes one.
+- Linking changes no code, site or flag. It's refused exactly when a position doesn't exist, the two are the same, either has a partner, or their codes differ. The refusal names the first of those that applies, and nothing changes.
 - Recoding changes that channel's code and its partner's, and no other code or site. A position is refused exactly when it doesn't exist, and then nothing changes.
-- A repair treats each channel as described above, changes no site, and returns just the changes that it made and the channels that were stuck, in rising order. It never makes a new flagged pair. A channel that it recodes ends up flagged with none, and the later channel of every pair still flagged is reported as stuck. All of that holds with links too.
+- A repair treats each channel as described above, linked or not, and changes no site. It returns just the changes that it made, and the stuck channels that it didn't change, both in rising order.
+- A repair never makes a new flagged pair, and a channel that it recodes ends up flagged with none. The later channel of every pair still flagged is reported as stuck. With links, a channel that's reported as stuck may no longer be flagged.
 - `from_number` returns a code for its own number and for no other Int, and `decode` for its own word and no other.
 - `parse` returns a code exactly when the text is all octal digits, and they spell its number. There may be any number of leading zeros.
 - A set has a code exactly when that code's bit is set in its mask. `from_mask` refuses just the masks that have any of bits 104 to 127, and keeps every other one as it is, so any set reads back from its mask.
 - A set's `of`, `add`, `union`, `intersection`, `complement`, `overlaps`, `is_empty`, `size` and `==` agree with its `has`. `codes` lists each of its codes once, in rising order, and `first` is the lowest.
 - Every call ends, and none panics once it has its arguments (see the check on a `Word`, below). A call can still run out of memory.
 
-The proofs take the list of codes and `code.word()` as given, so they'd still hold if a code or its word were wrong. In the same way, they take the package's own test of whether two sites are neighbors as given. They also assume the claims of Stet's standard library.
+These rules rest on two things that are only tested: that the codes and their words are right, and that two sites count as neighbors just when their bands overlap and their reaches meet. A mistake in either could give wrong flags, free codes and repairs, and the proofs would still hold. The proofs also assume the claims of Stet's standard library.
 
 ## What's only tested
 - That the list has the 104 codes that the tests spell out, and that each has the right Golay word and prints as its three digits. These are tried on all 104 codes.
