@@ -36,6 +36,9 @@ pub fn share_an_alias(a: Code, b: Code) -> Bool {
   alias_lists[Int(a)].any(code => alias_lists[Int(b)].has(code))
 }
 
+// The lower code of each of the 52 alias pairs, in rising order.
+pub const low_codes: List<Code> = Code.all.filter(code => code.number < code.inverse().number)
+
 pub data Channel { code: Code, site: Site? = none, partner: Size? = none }
 
 pub fn directory_of(channels: [Channel]) -> Directory {

@@ -100,6 +100,30 @@ test "a repair changes a channel's partner with it" {
   expect unlinked.repair() == Repair { changes: [change(1, :d047, :d025)], stuck: [] }
 }
 
+test "a code that would get a channel's partner flagged isn't free for either" {
+  var directory =
+    directory_of([on(146_940, :d023), on(146_940, :d023), on(146_340, :d023), on(146_340, :d025)])
+  directory.link(1, 2)
+  free = directory.free_codes_for(each(1, 2))
+  expect free.complement().codes() == [:d023, :d025, :d047, :d244]
+  expect free.first() == Code.d026
+
+  expect directory.repair()
+    == Repair { changes: [change(1, :d023, :d026), change(2, :d023, :d026)], stuck: [] }
+  expect pairs_of(directory).is_empty()
+}
+
+test "partners are both stuck when one's site has no code left" {
+  var directory = directory_of(
+    plain.low_codes.map(code => on(146_940, code))
+      + [on(146_940, :d023), on(146_340, :d023), on(146_340, :d023)]
+  )
+  directory.link(52, 54)
+  expect directory.free_codes_for(each(52, 54)).is_empty()
+  expect directory.repair() == Repair { changes: [], stuck: [52, 54] }
+  expect pairs_of(directory) == [(0, 52), (53, 54)]
+}
+
 test "an earlier partner changes too, and the changes stay in rising order" {
   var directory = directory_of([
     on(146_340, :d114),
@@ -134,9 +158,7 @@ test "a repair passes over a code that would get the partner flagged" {
 
 // Returns 51 channels that don't clash, and leave only this code and its alias free.
 fn crowd_without(spare: Code, kilohertz: Int) -> List<Channel> {
-  codes =
-    Code.all.filter(code => code.number < code.inverse().number and not code.clashes_with(spare))
-  codes.map(code => on(kilohertz, code))
+  plain.low_codes.filter(code => not code.clashes_with(spare)).map(code => on(kilohertz, code))
 }
 
 test "a channel is stuck if each of its free codes would get its partner flagged" {
