@@ -199,17 +199,22 @@ pub fn Directory.free_codes_at(self, site: Site?) -> CodeSet {
 // are none if its partner is its neighbor, since the partner would get the same code.
 pub fn Directory.free_codes_for(self, position: Int) -> CodeSet fails NoSuchChannel {
   claim succeeds == (0 <= position < @codes.size)
+
+  // A code is free just when recoding to it would leave the channel, and any partner, flagged with
+  // none.
   claim if succeeds {
-    every code: Code {
-      result.has(code)
-        == (@is_free(code, @site(position), position) and not @is_near_partner(position))
-    }
+    every code: Code { result.has(code) == @is_suitable(@codes, position, code) }
   }
 
-  // A code is free just when recoding to it would leave the channel flagged with none.
+  // Taking a free code never makes a new flagged pair, anywhere in the directory.
   claim if succeeds {
     every code: Code {
-      result.has(code) == @is_clear(@recoded(@codes, position, code), position)
+      every pair: Pair {
+        if result.has(code)
+            and @would_clash(@recoded(@codes, position, code), pair.first, pair.second) {
+          @would_clash(@codes, pair.first, pair.second)
+        }
+      }
     }
   }
 

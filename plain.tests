@@ -92,12 +92,15 @@ pub fn recode(edit channels: List<Channel>, position: Size, code: Code) {
   if channels[position].partner is some(partner) { channels[partner].code = code }
 }
 
-// Tries each code, to see whether the channel is then flagged with another.
+// Tries each code, to see whether the channel or its partner is then flagged with another.
 pub fn free_codes_for(channels: [Channel], position: Size) -> List<Code> {
+  recoded = [position, channels[position].partner else position]
   var trial = copy channels, free = List<Code>()
   for code in Code.all {
     recode(edit trial, position, code)
-    if flagged_with(trial, trial[position]).all(other => other == position) { free.push(code) }
+    if recoded.all(one => flagged_with(trial, trial[one]).all(other => other == one)) {
+      free.push(code)
+    }
   }
 
   free
@@ -109,15 +112,10 @@ pub fn repair(edit channels: List<Channel>) -> Repair {
     channel = channels[position]
     if flagged_with(channels, channel).all(other => other >= position) { continue }
 
-    var free = free_codes_for(channels, position), changing: List<Size> = [position]
-    if channel.partner is some(partner) {
-      // A channel that a repair recodes has to end up flagged with none, and that goes for both.
-      harmless = free_codes_for(channels, partner)
-      free.retain(code => harmless.has(code))
-      changing.push(partner)
-    }
+    var changing: List<Size> = [position]
+    if channel.partner is some(partner) { changing.push(partner) }
 
-    if free.min_by(code => code.number) is some(new_code) {
+    if free_codes_for(channels, position).min_by(code => code.number) is some(new_code) {
       for changed in changing {
         report.changes.push(Change {
           position: changed,
