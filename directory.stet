@@ -195,13 +195,10 @@ pub fn Directory.free_codes_at(self, site: Site?) -> CodeSet {
   @free_codes(site, none)
 }
 
-// Returns the codes with which the channel at this position would be flagged with no other. There
-// are none if its partner is its neighbor, since the partner would get the same code.
+// Returns the codes with which the channel at this position, and any partner, would be flagged with
+// no other. So partners have the same free codes.
 pub fn Directory.free_codes_for(self, position: Int) -> CodeSet fails NoSuchChannel {
   claim succeeds == (0 <= position < @codes.size)
-
-  // A code is free just when recoding to it would leave the channel, and any partner, flagged with
-  // none.
   claim if succeeds {
     every code: Code { result.has(code) == @is_suitable(@codes, position, code) }
   }
@@ -219,7 +216,18 @@ pub fn Directory.free_codes_for(self, position: Int) -> CodeSet fails NoSuchChan
   }
 
   if not 0 <= position < @codes.size { fail NoSuchChannel { position } }
-  @own_free_codes(position)
+  @free_codes_with_partner(position)
+}
+
+// A code that suits just one of two partners would get the other flagged.
+fn Directory.free_codes_with_partner(self, position: Size) -> CodeSet {
+  proved require position < @codes.size
+
+  claim every code: Code { result.has(code) == @is_suitable(@codes, position, code) }
+
+  free = @own_free_codes(position)
+  partner = @partners.get(position) else return free
+  free.intersection(@own_free_codes(partner))
 }
 
 fn Directory.own_free_codes(self, position: Size) -> CodeSet {

@@ -9,8 +9,7 @@ pub data Change { position: Size, old_code: Code, new_code: Code }
 pub data Repair { changes: List<Change>, stuck: List<Size> }
 
 // Takes the channels once, in order, and gives each that's flagged with an earlier one its lowest
-// free code. A linked channel and its partner both get the lowest that's free for both. If there's
-// none, the channel keeps its code and is stuck.
+// free code, which any partner gets too. If there's none, the channel keeps its code and is stuck.
 pub fn Directory.repair(edit self) -> Repair {
   claim @codes.size == old @codes.size and @has_sites_of(old self) and @has_links_of(old self)
   claim @codes == (old self).codes_after_turns(@codes.size)
@@ -71,17 +70,6 @@ pub fn Directory.repair(edit self) -> Repair {
 
   proof turns_without_links(before, @codes.size)
   Repair { changes: changes_between(old_codes, @codes), stuck }
-}
-
-// A code that's free for just one of two partners would get the other flagged.
-fn Directory.free_codes_with_partner(self, position: Size) -> CodeSet {
-  proved require position < @codes.size
-
-  claim every code: Code { result.has(code) == @is_suitable(@codes, position, code) }
-
-  free = @own_free_codes(position)
-  partner = @partners.get(position) else return free
-  free.intersection(@own_free_codes(partner))
 }
 
 fn changes_between(before: [Code], after: [Code]) -> List<Change> {
@@ -147,7 +135,8 @@ pub spec fn Directory.lowest_suitable(self, codes: [Code], position: Size) -> Co
   Code.all.first_where(code => @is_suitable(codes, position, code))
 }
 
-// Says whether recoding a channel would leave both it and any partner flagged with none.
+// Says whether a code is free for a channel, which is when recoding to it would leave both that
+// channel and any partner flagged with none.
 pub spec fn Directory.is_suitable(self, codes: [Code], position: Size, code: Code) -> Bool {
   opaque
 

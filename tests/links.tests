@@ -73,9 +73,8 @@ test "recoding either linked channel recodes both" {
   expect partners_of(directory) == [none, 2, 1]
 }
 
-test "a linked channel's free codes are those of its own site" {
-  expect with_repeater().free_codes_for(1).complement().codes() == [:d023, :d047]
-  expect with_repeater().free_codes_for(2).size() == 104
+test "a linked channel's free codes are those that suit both sites" {
+  expect with_repeater().free_codes_for(each(1, 2)).complement().codes() == [:d023, :d047]
 }
 
 test "partners that are neighbors are flagged whatever their code, so none is free" {
@@ -150,7 +149,7 @@ test "a repair passes over a code that would get the partner flagged" {
   var directory =
     directory_of([on(146_340, :d244), on(146_940, :d023), on(146_940, :d047), on(146_340, :d047)])
   directory.link(2, 3)
-  expect directory.free_codes_for(2).first() == Code.d025
+  expect directory.free_codes_for(2).first() == Code.d026
   expect directory.repair()
     == Repair { changes: [change(2, :d047, :d026), change(3, :d047, :d026)], stuck: [] }
   expect pairs_of(directory).is_empty()
@@ -161,12 +160,12 @@ fn crowd_without(spare: Code, kilohertz: Int) -> List<Channel> {
   plain.low_codes.filter(code => not code.clashes_with(spare)).map(code => on(kilohertz, code))
 }
 
-test "a channel is stuck if each of its free codes would get its partner flagged" {
+test "a channel is stuck if each code that suits its site would get its partner flagged" {
   var directory = directory_of(
     crowd_without(:d023, 146_340) + [on(146_340, :d023), on(146_940, :d023), on(146_940, :d023)]
   )
   directory.link(51, 53)
-  expect directory.free_codes_for(53).size() == 102
+  expect directory.free_codes_for(53).is_empty()
   expect directory.repair() == Repair { changes: [], stuck: [53] }
   expect pairs_of(directory) == [(52, 53)]
 }
