@@ -178,6 +178,28 @@ test "a repair leaves partners that are neighbors alone, and recodes others arou
   expect pairs_of(directory) == [(0, 1)]
 }
 
+test "a repeater with no site is repaired" {
+  var directory = Directory.of([:d023, :d047, :d047])
+  expect pairs_of(directory) == [(0, 1), (0, 2), (1, 2)]
+
+  directory.link(1, 2)
+  expect pairs_of(directory) == [(0, 1), (0, 2)]
+  expect directory.clashing_with(:d047) == [0, 1, 2]
+  expect directory.repair()
+    == Repair { changes: [change(1, :d047, :d025), change(2, :d047, :d025)], stuck: [] }
+  expect pairs_of(directory).is_empty()
+}
+
+test "partners at one site don't count against each other, but do against a proposed channel" {
+  var directory = directory_of([on(146_940, :d023), on(146_940, :d023)])
+  directory.link(0, 1)
+  expect pairs_of(directory).is_empty()
+  expect directory.free_codes_for(each(0, 1)).size() == 104
+  expect directory.repair() == Repair { changes: [], stuck: [] }
+  expect directory.clashing_at(:d047, usual_site()) == [0, 1]
+  expect directory.free_codes_at(each(usual_site(), none)).complement().codes() == [:d023, :d047]
+}
+
 test "a channel that was stuck, and then changes with its partner, is listed only as changed" {
   // Channel 51 overlaps the crowd and 53, which has the one code left until its own turn.
   var directory = directory_of(
