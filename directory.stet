@@ -203,6 +203,15 @@ pub fn Directory.free_codes_for(self, position: Int) -> CodeSet fails NoSuchChan
     every code: Code { result.has(code) == @is_suitable(@codes, position, code) }
   }
 
+  // A code that no other channel has or aliases is free, so a link alone never blocks a repair.
+  claim if succeeds {
+    every code: Code {
+      result.has(code) or any other, used in @codes {
+        other != position and other != @partner(position) and code.clashes_with(used)
+      }
+    }
+  }
+
   // Taking a free code never makes a new flagged pair, anywhere in the directory.
   claim if succeeds {
     every code: Code {
@@ -302,6 +311,7 @@ pub fn Directory.flagged_pairs(self) -> List<Pair> {
     if @flags(pair) { result.has(pair) }
   }
 
+  claim every pair in result { @partner(pair.first) != pair.second }
   claim are_in_order(result)
 
   var pairs = List<Pair>()

@@ -39,7 +39,11 @@ pub fn Directory.link(edit self, one: Int, other: Int) fails NoSuchChannel | Lin
 
   claim if fails { identical(self, old self) }
   claim @codes == old @codes and @has_sites_of(old self)
-  claim every pair: Pair { @flags(pair) == (old self).flags(pair) }
+
+  // Linking removes the partners' own flag, and changes no other.
+  claim every pair: Pair {
+    @flags(pair) == ((old self).flags(pair) and @partner(pair.first) != pair.second)
+  }
 
   if not 0 <= one < @codes.size { fail NoSuchChannel { position: one } }
   if not 0 <= other < @codes.size { fail NoSuchChannel { position: other } }

@@ -67,10 +67,16 @@ pub fn flagged_with(channels: [Channel], proposed: Channel) -> List<Size> {
   found
 }
 
+// A channel isn't its own neighbor, or its partner's.
+fn clashes_of(channels: [Channel], position: Size) -> List<Size> {
+  channel = channels[position]
+  flagged_with(channels, channel).filter(other => other != position and other != channel.partner)
+}
+
 pub fn flagged_pairs(channels: [Channel]) -> List<(Size, Size)> {
   var pairs = List<(Size, Size)>()
-  for first, channel in channels {
-    for second in flagged_with(channels, channel) {
+  for first in 0..channels.size {
+    for second in clashes_of(channels, first) {
       if first < second { pairs.push((first, second)) }
     }
   }
@@ -98,9 +104,7 @@ pub fn free_codes_for(channels: [Channel], position: Size) -> List<Code> {
   var trial = copy channels, free = List<Code>()
   for code in Code.all {
     recode(edit trial, position, code)
-    if recoded.all(one => flagged_with(trial, trial[one]).all(other => other == one)) {
-      free.push(code)
-    }
+    if recoded.all(one => clashes_of(trial, one).is_empty()) { free.push(code) }
   }
 
   free
@@ -110,7 +114,7 @@ pub fn repair(edit channels: List<Channel>) -> Repair {
   var report = Repair { changes: [], stuck: [] }
   for position in 0..channels.size {
     channel = channels[position]
-    if flagged_with(channels, channel).all(other => other >= position) { continue }
+    if clashes_of(channels, position).all(other => other > position) { continue }
 
     var changing: List<Size> = [position]
     if channel.partner is some(partner) { changing.push(partner) }
