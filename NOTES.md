@@ -1,7 +1,7 @@
 # Notes
 
 ## Open questions
-- **Should two partners that are neighbors be flagged with each other?** That's so if their bands overlap and their reaches meet, or if either has no site. Linking changes no flag, so today they're flagged whatever code they share. By rule 9 no code is then free for either, so a repair never recodes them, and the later one is always stuck.
+None.
 
 ## Rules that must always hold
 1. A code's alias set has exactly the standard codes that its word can be taken for, when it's rotated, inverted or both.
@@ -11,17 +11,17 @@
 5. Two channels are flagged exactly when they're neighbors and their alias sets share a code, also after any recoding.
 6. A number, a text or a word gives a code exactly when it's that code's own. Nothing wraps round or is corrected into a code.
 7. A mask is refused exactly when it has a bit that stands for no code. Any other mask is kept as it is.
-8. Two channels with sites are neighbors when their frequencies differ by less than half the sum of their widths, and their great-circle distance, on a sphere of radius 6,371 km, is at most the sum of their reaches. Within one meter of that limit either answer will do, but it's the same in both orders and in every call. A channel with no site is everyone's neighbor.
+8. Two channels with sites are neighbors when their frequencies differ by less than half the sum of their widths, and their great-circle distance, on a sphere of radius 6,371 km, is at most the sum of their reaches. Within one meter of that limit either answer will do, but it's the same in both orders and in every call. A channel with no site is everyone's neighbor. But partners are never each other's neighbors, whatever their sites.
 9. A code is free for a channel exactly when recoding to it would leave that channel, and any partner, flagged with none. So partners have the same free codes.
 10. A repair never makes a new flagged pair. A channel that it recodes ends up flagged with none, and the later channel of every pair still flagged is reported as stuck.
 11. A site's number that's out of range, or a position that doesn't exist, is refused without a crash, and nothing changes.
 12. Two linked channels always have the same code. Each is the other's only partner, for good.
-13. A link is refused without a crash, and nothing changes, for the first of these that applies: a position doesn't exist, the two are the same, either has a partner, or their codes differ, even if they're aliases. Linking changes no code and no flag.
+13. A link is refused without a crash, and nothing changes, for the first of these that applies: a position doesn't exist, the two are the same, either has a partner, or their codes differ, even if they're aliases. Linking changes no code, and no flag but the partners' own, which it removes.
 14. A directory with no links gives the answers that it would if there were no linking, about as fast.
 
 ## Other rules
 - The codes are the usual 104 from 023 to 754, and their words are Golay (23, 12) words with the generator 0xC75, so 023 is 0x763813.
-- Two neighbors with the same code are flagged, since their alias sets are the same. A channel is never paired with itself, but a lookup of a channel's own code and site includes that channel.
+- Two neighbors with the same code are flagged, since their alias sets are the same. A channel is never paired with itself, but a lookup of a channel's own code and site includes that channel and its partner.
 - A channel's own code is among its free codes if neither it nor any partner is flagged.
 - When a repair recodes a linked channel, its partner changes too, even if it comes earlier, and both are listed. A channel that was stuck, and then changes with its partner, is listed only as changed. Any other stuck channel stays listed, even if the channel that it clashed with changes later with a partner.
 - If both of a link's positions don't exist, or both have partners, the refusal names the one that was given first.

@@ -46,13 +46,15 @@ Each channel is known by its position, which counts from 0. Two channels are *fl
 - Their frequencies differ by less than half the sum of their widths.
 - Their great-circle distance, on a sphere of radius 6,371 km, is at most the sum of their reaches. Within a meter of that limit the answer may go either way, but it's always the same for the same two sites.
 
-A channel with no site is everyone's neighbor. A code is *free* for a channel if recoding to it would leave that channel, and any partner (see below), flagged with none.
+A channel with no site is everyone's neighbor but its partner's. A code is *free* for a channel if recoding to it would leave that channel, and any partner (see below), flagged with none.
 
 A repair takes the channels once, in order of position, and each sees the changes so far. One that's flagged with an earlier channel gets its lowest free code, counting its later neighbors too. If none is free, it keeps its code and is *stuck*.
 
 Two channels with the same code can be *linked*, such as a repeater's input and output. Each is then the other's *partner* for good, and recoding either recodes both. So they have the same free codes. A repair recodes both too, even if the partner comes earlier, and lists both as changed. A stuck channel that then changes with its partner is listed only as changed. Any other stays listed, even if its clash goes away in a later turn.
 
-Give linked channels sites, on bands that don't overlap. Partners that are neighbors, as they are if either has no site, are flagged with each other whatever their code. So no code is free for them, and a repair can't recode them.
+Partners are never each other's neighbors, whatever their sites. So they're never flagged with each other, and never count against each other. A lookup for a proposed channel still finds both.
+
+**Give channels sites where you can.** One with no site takes its code and that code's alias away from all the others, and there are only 52 such pairs. So about fifty channels with no site can leave no code free for anyone, and then a repair changes nothing.
 
 demo/main.stet does the whole job for a few named channels, including a linked repeater, with codes that it reads from text. Build it with `stet build demo/main.stet -o tmp/demo`, and run `tmp/demo`.
 
@@ -71,7 +73,7 @@ demo/main.stet does the whole job for a few named channels, including a linked r
 | `directory.clashing_at(code, site)` | Lists those that it would be flagged with at a site, in rising order. |
 | `directory.free_codes_at(site)`, `directory.free_codes_for(position)` | Return the set of free codes for a proposed channel, or for one that's in the directory. |
 | `directory.recode(position, code)` | Changes a channel's code, and its partner's, even to one that clashes. |
-| `directory.link(one, other)` | Links two channels, and changes no code or flag. It fails with the first of these that applies, and then changes nothing: `NoSuchChannel`, or a `LinkError` that's `same_channel`, `has_partner(position)` or `codes_differ`. |
+| `directory.link(one, other)` | Links two channels, and removes their own flag if they had one. It changes no code. It fails with the first of these that applies, and then changes nothing: `NoSuchChannel`, or a `LinkError` that's `same_channel`, `has_partner(position)` or `codes_differ`. |
 | `directory.partner_of(position)` | Returns the position of a channel's partner, or none if it has no link. |
 | `directory.repair()` | Repairs the directory. It returns the `changes` (`position`, `old_code`, `new_code`) and the `stuck` positions, both in rising order. |
 | `CodeSet.of(codes)`, `CodeSet()` | Make a set, which has `has`, `add`, `union`, `intersection`, `complement`, `overlaps`, `is_empty`, `size`, `first` and `codes`. |
@@ -101,10 +103,10 @@ With no sites, listing the pairs of 10,000 random channels takes about 5 ms. But
 - A rotation moves each bit to the right place, and never sets a bit above bit 22. `invert` flips all 23 bits.
 - A site is refused exactly when a number is out of range, for the first such number. Otherwise it keeps all five, and a channel's site reads back as it was added.
 - Being neighbors is the same in both orders, and sites whose bands are apart or only touch are never neighbors.
-- Two channels are flagged exactly when they're neighbors and their alias sets share a code, which is exactly when one aliases the other. That holds after any recoding too. Each pair is listed once, in order. `clashing_with` and `clashing_at` find just the channels that would be flagged, in rising order.
+- Two channels are flagged exactly when they're neighbors and their alias sets share a code, which is exactly when one aliases the other. Partners never are. That holds after any recoding too. Each pair is listed once, in order. `clashing_with` and `clashing_at` find just the channels that would be flagged, in rising order.
 - A code is free for a channel exactly when recoding to it would leave that channel, and any partner, flagged with none, so taking one never makes a new flagged pair. It's free for a proposed channel exactly when that would be flagged with none.
 - Two linked channels always have the same code, and each is the other's only partner. Only `link` makes a link, and no call undoes one.
-- Linking changes no code, site or flag. It's refused exactly when a position doesn't exist, the two are the same, either has a partner, or their codes differ. The refusal names the first of those that applies, and nothing changes.
+- Linking removes the partners' own flag, and changes no other flag, and no code or site. It's refused exactly when a position doesn't exist, the two are the same, either has a partner, or their codes differ. The refusal names the first of those that applies, and nothing changes.
 - Recoding changes that channel's code and its partner's, and no other code or site. A position is refused exactly when it doesn't exist, and then nothing changes.
 - A repair treats each channel as described above, linked or not, and changes no site. It returns just the changes that it made, and the stuck channels that it didn't change, both in rising order.
 - A repair never makes a new flagged pair, and a channel that it recodes ends up flagged with none. The later channel of every pair still flagged is reported as stuck. With links, a channel that's reported as stuck may no longer be flagged.

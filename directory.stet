@@ -234,27 +234,12 @@ fn Directory.free_codes_with_partner(self, position: Size) -> CodeSet {
 
   claim every code: Code { result.has(code) == @is_suitable(@codes, position, code) }
 
-  free = @own_free_codes(position)
+  free = @free_codes(@index.site_of(position), position)
   partner = @partners.get(position) else return free
-  free.intersection(@own_free_codes(partner))
+  free.intersection(@free_codes(@index.site_of(partner), position))
 }
 
-fn Directory.own_free_codes(self, position: Size) -> CodeSet {
-  proved require position < @codes.size
-
-  claim every code: Code {
-    result.has(code)
-      == (@is_free(code, @site(position), position) and not @is_near_partner(position))
-  }
-
-  claim every code: Code {
-    result.has(code) == @is_clear(@recoded(@codes, position, code), position)
-  }
-
-  if @is_near_partner(position) { return CodeSet() }
-  @free_codes(@index.site_of(position), position)
-}
-
+// The `ignored` channel and its partner don't count.
 fn Directory.free_codes(self, site: Site?, ignored: Size?) -> CodeSet {
   claim every code: Code { result.has(code) == @is_free(code, site, ignored) }
 
@@ -274,13 +259,17 @@ fn Directory.taken_near(self, site: Site, ignored: Size?) -> CodeSet {
 
     invariant every other in candidates[..at] {
       every code: Code {
-        if other != ignored and @would_flag(code, site, other) { taken.has(code) }
+        if not @is_same_or_partner(ignored, other) and @would_flag(code, site, other) {
+          taken.has(code)
+        }
       }
     }
 
     clashing = @codes[position].aliases()
     takes_more = taken.union(clashing) != taken
-    if takes_more and position != ignored and @index.is_neighbor(position, site) {
+    if takes_more
+        and @index.is_neighbor(position, site)
+        and not @is_same_or_partner(ignored, position) {
       taken = taken.union(clashing)
       if taken.complement().is_empty() { return taken }
     }
@@ -300,7 +289,7 @@ fn Directory.taken_anywhere(self, ignored: Size?) -> CodeSet {
 fn Directory.is_used_by_another(self, code: Code, ignored: Size?) -> Bool {
   claim result != @is_free(code, none, ignored)
 
-  @clashing_with(code).any(position => position != ignored)
+  @clashing_with(code).any(position => not @is_same_or_partner(ignored, position))
 }
 
 // Returns each pair of neighbors whose alias sets share a code, in order of `first` and then
@@ -320,18 +309,19 @@ pub fn Directory.flagged_pairs(self) -> List<Pair> {
     invariant are_in_order(pairs)
     invariant every pair: Pair { pairs.has(pair) == (@flags(pair) and pair.first < first) }
 
+    partner = @partners.get(first)
     if @index.site_of(first) is some(site) {
-      add_later_pairs(edit pairs, first, @clashing_at(code, site))
+      add_later_pairs(edit pairs, first, partner, @clashing_at(code, site))
     } else {
-      add_later_pairs(edit pairs, first, @clashing_with(code))  // This saves a copy.
+      add_later_pairs(edit pairs, first, partner, @clashing_with(code))  // This saves a copy.
     }
   }
 
   pairs
 }
 
-// Pairs a channel with each of the `clashing` ones that come after it.
-fn add_later_pairs(edit pairs: List<Pair>, first: Size, clashing: [Size]) {
+// Pairs a channel with each of the `clashing` ones that come after it, apart from its partner.
+fn add_later_pairs(edit pairs: List<Pair>, first: Size, partner: Size?, clashing: [Size]) {
   proved require is_rising(clashing) and are_in_order(pairs)
   proved require every pair in pairs { pair.first < first }
 
@@ -339,7 +329,10 @@ fn add_later_pairs(edit pairs: List<Pair>, first: Size, clashing: [Size]) {
   claim every pair: Pair {
     pairs.has(pair)
       == ((old pairs).has(pair)
-        or (pair.first == first and first < pair.second and clashing.has(pair.second)))
+        or (pair.first == first
+          and first < pair.second
+          and pair.second != partner
+          and clashing.has(pair.second)))
   }
 
   later = clashing[clashing.partition_point(position => position <= first)..]
@@ -349,7 +342,7 @@ fn add_later_pairs(edit pairs: List<Pair>, first: Size, clashing: [Size]) {
       pair.first < first or (pair.first == first and at > 0 and pair.second <= later[at - 1])
     }
 
-    pairs.push(Pair { first, second })
+    if second != partner { pairs.push(Pair { first, second }) }
   }
 }
 
@@ -368,7 +361,9 @@ pub spec fn Directory.would_flag(self, code: Code, site: Site?, position: Size) 
 }
 
 pub spec fn Directory.is_free(self, code: Code, site: Site?, ignored: Size?) -> Bool {
-  every position in 0..@codes.size { position == ignored or not @would_flag(code, site, position) }
+  every position in 0..@codes.size {
+    @is_same_or_partner(ignored, position) or not @would_flag(code, site, position)
+  }
 }
 
 // Says whether two channels would be flagged, if the directory had these codes.
@@ -376,6 +371,7 @@ pub spec fn Directory.would_clash(self, codes: [Code], one: Size, other: Size) -
   one < codes.size
     and other < codes.size
     and one != other
+    and @partner(one) != other
     and codes[one].clashes_with(codes[other])
     and are_neighbors(@site(one), @site(other))
 }
@@ -385,7 +381,9 @@ pub spec fn Directory.is_clear(self, codes: [Code], position: Size) -> Bool {
 }
 
 pub spec fn Directory.flags(self, pair: Pair) -> Bool {
-  is_flagged(@codes, pair) and are_neighbors(@site(pair.first), @site(pair.second))
+  is_flagged(@codes, pair)
+    and @partner(pair.first) != pair.second
+    and are_neighbors(@site(pair.first), @site(pair.second))
 }
 
 // Says whether the pair is flagged where all channels are neighbors, as those with no sites are.

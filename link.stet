@@ -15,7 +15,8 @@ pub LinkError is Shown {
   }
 }
 
-// Makes each of two channels the other's partner, for good.
+// Makes each of two channels the other's partner, for good. They're then never each other's
+// neighbors, whatever their sites.
 pub fn Directory.link(edit self, one: Int, other: Int) fails NoSuchChannel | LinkError {
   claim if not 0 <= one < old @codes.size {
     fails NoSuchChannel { position: one }
@@ -65,14 +66,10 @@ pub fn Directory.partner_of(self, position: Int) -> Size? fails NoSuchChannel {
   @partners.get(position)
 }
 
-// Says whether a channel has a partner that's also its neighbor. The two are then always flagged.
-fn Directory.is_near_partner(self, position: Size) -> Bool {
-  claim result
-    == (@partner(position) is some(partner) and are_neighbors(@site(position), @site(partner)))
-
-  partner = @partners.get(position) else return false
-  site = @index.site_of(position) else return true
-  @index.is_neighbor(partner, site)
+// Says whether `position` is this channel or its partner. A proposed channel is none, and has
+// neither.
+fn Directory.is_same_or_partner(self, channel: Size?, position: Size) -> Bool {
+  channel is some(known) and (position == known or @partners.get(known) == position)
 }
 
 // A channel's partner, for claims to name. It's none for a position that doesn't exist.

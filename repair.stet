@@ -89,13 +89,16 @@ fn changes_between(before: [Code], after: [Code]) -> List<Change> {
 fn Directory.is_flagged_with_earlier(self, position: Size) -> Bool {
   require position < @codes.size
 
-  claim result == any other in 0..position { @would_flag(@codes[position], @site(position), other) }
   claim result == @clashes_with_earlier(@codes, position)
 
   code = @codes[position]
-  site = @index.site_of(position) else return @clashing_with(code).first() != position
+  partner = @partners.get(position)
+  site = @index.site_of(position)
+    else return @clashing_with(code).first_where(other => other != partner) != position
   candidates = @index.candidates(site, @codes.size)
-  candidates.any(other => @is_flagged_with(other, code, site) and other < position)
+  candidates.any(
+    other => @is_flagged_with(other, code, site) and other < position and other != partner
+  )
 }
 
 // Returns the codes that a repair has reached once this many channels have had their turns.

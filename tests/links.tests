@@ -22,7 +22,7 @@ fn partners_of(directory: Directory) -> List<Size?> {
   List.filled_by(directory.codes.size, position => directory.partner_of(position))
 }
 
-test "linking, in either order, makes two partners and changes no code or flag" {
+test "linking, in either order, makes two partners and changes no code or other flag" {
   var directory = three_channels()
   (one, other) = each((2, 1), (1, 2))
   directory.link(one, other)
@@ -77,14 +77,14 @@ test "a linked channel's free codes are those that suit both sites" {
   expect with_repeater().free_codes_for(each(1, 2)).complement().codes() == [:d023, :d047]
 }
 
-test "partners that are neighbors are flagged whatever their code, so none is free" {
+test "partners are never flagged with each other, whatever their sites and their code" {
   site: Site? = each(usual_site(), none)
   var directory = directory_of([on(146_940, :d023), Channel { code: :d023, site }])
   directory.link(0, 1)
-  expect directory.free_codes_for(each(0, 1)).is_empty()
+  expect directory.free_codes_for(each(0, 1)).size() == 104
 
   directory.recode(0, :d114)
-  expect pairs_of(directory) == [(0, 1)]
+  expect pairs_of(directory).is_empty()
 }
 
 fn change(position: Size, old_code: Code, new_code: Code) -> Change {
@@ -170,12 +170,12 @@ test "a channel is stuck if each code that suits its site would get its partner 
   expect pairs_of(directory) == [(52, 53)]
 }
 
-test "a repair leaves partners that are neighbors alone, and recodes others around them" {
+test "a repair leaves partners at one site alone, and recodes others around them" {
   site: Site? = each(usual_site(), none)
   var directory = directory_of(List.filled(3, Channel { code: :d023, site }))
   directory.link(0, 1)
-  expect directory.repair() == Repair { changes: [change(2, :d023, :d025)], stuck: [1] }
-  expect pairs_of(directory) == [(0, 1)]
+  expect directory.repair() == Repair { changes: [change(2, :d023, :d025)], stuck: [] }
+  expect pairs_of(directory).is_empty()
 }
 
 test "a repeater with no site is repaired" {
@@ -232,7 +232,8 @@ test "a stuck channel stays listed when the one that it clashed with changes lat
   expect pairs_of(directory).is_empty()
 }
 
-// The partners are anywhere in the order. A few are neighbors, and there are too few codes for all.
+// The partners are anywhere in the order. A few pairs' bands overlap, and there are too few codes
+// for all.
 test "a crowded repair with links agrees with the plain one, and does no harm" {
   var rng = random.new(each(0..4))
   var channels = List.filled_by(240, _ => on(146_940 + rng.below(60), Code.all[rng.below(20)]))
