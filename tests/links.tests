@@ -232,6 +232,20 @@ test "a stuck channel stays listed when the one that it clashed with changes lat
   expect pairs_of(directory).is_empty()
 }
 
+test "a channel isn't stuck once its clash has gone, even if no code was free in its turn" {
+  far = usual_site(latitude: 41_300_000)
+  var directory = directory_of(
+    [on(146_940, :d023)]
+      + plain.low_codes[1..].map(code => Channel { code, site: far })
+      + [Channel { code: :d023, site: usual_site(latitude: 40_500_000) }]
+      + [on(146_340, :d023), on(146_340, :d023)]
+  )
+  directory.link(0, 54)
+  expect directory.repair()
+    == Repair { changes: [change(0, :d023, :d025), change(54, :d023, :d025)], stuck: [] }
+  expect pairs_of(directory).is_empty()
+}
+
 // The partners are anywhere in the order. A few pairs' bands overlap, and there are too few codes
 // for all.
 test "a crowded repair with links agrees with the plain one, and does no harm" {
