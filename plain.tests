@@ -110,32 +110,28 @@ pub fn free_codes_for(channels: [Channel], position: Size) -> List<Code> {
   free
 }
 
+fn is_flagged_with_earlier(channels: [Channel], position: Size) -> Bool {
+  clashes_of(channels, position).any(other => other < position)
+}
+
 pub fn repair(edit channels: List<Channel>) -> Repair {
-  var report = Repair { changes: [], stuck: [] }
+  before = copy channels
   for position in 0..channels.size {
-    channel = channels[position]
-    if clashes_of(channels, position).all(other => other > position) { continue }
-
-    var changing: List<Size> = [position]
-    if channel.partner is some(partner) { changing.push(partner) }
-
-    if free_codes_for(channels, position).min_by(code => code.number) is some(new_code) {
-      for changed in changing {
-        report.changes.push(Change {
-          position: changed,
-          old_code: channels[changed].code,
-          new_code,
-        })
-
-        channels[changed].code = new_code
-      }
-
-      report.stuck.retain(other => not changing.has(other))
-    } else {
-      report.stuck.push(position)
+    if not is_flagged_with_earlier(channels, position) { continue }
+    if free_codes_for(channels, position).min_by(code => code.number) is some(code) {
+      recode(edit channels, position, code)
     }
   }
 
-  report.changes.sort_by(change => change.position)
+  var report = Repair { changes: [], stuck: [] }
+  for position, channel in channels {
+    old_code = before[position].code
+    if channel.code != old_code {
+      report.changes.push(Change { position, old_code, new_code: channel.code })
+    }
+
+    if is_flagged_with_earlier(channels, position) { report.stuck.push(position) }
+  }
+
   report
 }

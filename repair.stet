@@ -15,7 +15,7 @@ pub fn Directory.repair(edit self) -> Repair {
   claim @codes == (old self).codes_after_turns(@codes.size)
   claim every position in 0..@codes.size {
     result.stuck.has(position)
-      == ((old self).is_stuck_in_turn(position) and @codes[position] == (old @codes)[position])
+      == any first in 0..position { @flags(Pair { first, second: position }) }
   }
 
   claim if (old self).has_no_links() {
