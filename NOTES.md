@@ -13,7 +13,7 @@ None.
 7. A mask is refused exactly when it has a bit that stands for no code. Any other mask is kept as it is.
 8. Two channels with sites are neighbors when their frequencies differ by less than half the sum of their widths, and their great-circle distance, on a sphere of radius 6,371 km, is at most the sum of their reaches. Within one meter of that limit either answer will do, but it's the same in both orders and in every call. A channel with no site is everyone's neighbor. But partners are never each other's neighbors, whatever their sites.
 9. A code is free for a channel exactly when recoding to it would leave that channel, and any partner, flagged with none. So partners have the same free codes.
-10. A repair never makes a new flagged pair. A channel that it recodes ends up flagged with none, and the later channel of every pair still flagged is reported as stuck.
+10. A repair never makes a new flagged pair. A channel that it recodes ends up flagged with none. Afterward, a channel is stuck exactly when it's flagged with an earlier one.
 11. A site's number that's out of range, or a position that doesn't exist, is refused without a crash, and nothing changes.
 12. Two linked channels always have the same code. Each is the other's only partner, for good.
 13. A link is refused without a crash, and nothing changes, for the first of these that applies: a position doesn't exist, the two are the same, either has a partner, or their codes differ, even if they're aliases. Linking changes no code, and no flag but the partners' own, which it removes.
@@ -23,7 +23,7 @@ None.
 - The codes are the usual 104 from 023 to 754, and their words are Golay (23, 12) words with the generator 0xC75, so 023 is 0x763813.
 - Two neighbors with the same code are flagged, since their alias sets are the same. A channel is never paired with itself, but a lookup of a channel's own code and site includes that channel and its partner.
 - A channel's own code is among its free codes if neither it nor any partner is flagged.
-- When a repair recodes a linked channel, its partner changes too, even if it comes earlier, and both are listed. A channel that was stuck, and then changes with its partner, is listed only as changed. Any other stuck channel stays listed, even if the channel that it clashed with changes later with a partner.
+- When a repair recodes a linked channel, its partner changes too, even if it comes earlier, and both are listed.
 - If both of a link's positions don't exist, or both have partners, the refusal names the one that was given first.
 - A site reads back as it was given. So 180 E and 180 W are different sites, though they're at one place, and so are two longitudes at a pole.
 - An alias set has only standard codes. 023 also rotates into 340 and 766, which are left out.

@@ -48,9 +48,9 @@ Each channel is known by its position, which counts from 0. Two channels are *fl
 
 A channel with no site is everyone's neighbor but its partner's. A code is *free* for a channel if recoding to it would leave that channel, and any partner (see below), flagged with none.
 
-A repair takes the channels once, in order of position, and each sees the changes so far. One that's flagged with an earlier channel gets its lowest free code, counting its later neighbors too. If none is free, it keeps its code and is *stuck*.
+A repair takes the channels once, in order of position, and each sees the changes so far. One that's flagged with an earlier channel gets its lowest free code, counting its later neighbors too. If none is free, it keeps its code. The *stuck* channels are those that are still flagged with an earlier one when the repair returns.
 
-Two channels with the same code can be *linked*, such as a repeater's input and output. Each is then the other's *partner* for good, and recoding either recodes both. So they have the same free codes. A repair recodes both too, even if the partner comes earlier, and lists both as changed. A stuck channel that then changes with its partner is listed only as changed. Any other stays listed, even if its clash goes away in a later turn.
+Two channels with the same code can be *linked*, such as a repeater's input and output. Each is then the other's *partner* for good, and recoding either recodes both. So they have the same free codes. A repair recodes both too, even if the partner comes earlier, and lists both as changed.
 
 Partners are never each other's neighbors, whatever their sites. So they're never flagged with each other, and never count against each other. A lookup for a proposed channel still finds both.
 
@@ -108,8 +108,8 @@ With no sites, listing the pairs of 10,000 random channels takes about 5 ms. But
 - Two linked channels always have the same code, and each is the other's only partner. Only `link` makes a link, and no call undoes one.
 - Linking removes the partners' own flag, and changes no other flag, and no code or site. It's refused exactly when a position doesn't exist, the two are the same, either has a partner, or their codes differ. The refusal names the first of those that applies, and nothing changes.
 - Recoding changes that channel's code and its partner's, and no other code or site. A position is refused exactly when it doesn't exist, and then nothing changes.
-- A repair treats each channel as described above, linked or not, and changes no site. It returns just the changes that it made, and the stuck channels that it didn't change, both in rising order.
-- A repair never makes a new flagged pair, and a channel that it recodes ends up flagged with none. The later channel of every pair still flagged is reported as stuck. With links, a channel that's reported as stuck may no longer be flagged.
+- A repair treats each channel as described above, linked or not, and changes no site. It returns just the changes that it made, and the stuck channels, both in rising order.
+- A repair never makes a new flagged pair, and a channel that it recodes ends up flagged with none. Afterward, a channel is stuck exactly when it's flagged with an earlier one.
 - `from_number` returns a code for its own number and for no other Int, and `decode` for its own word and no other.
 - `parse` returns a code exactly when the text is all octal digits, and they spell its number. There may be any number of leading zeros.
 - A set has a code exactly when that code's bit is set in its mask. `from_mask` refuses just the masks that have any of bits 104 to 127, and keeps every other one as it is, so any set reads back from its mask.

@@ -4,8 +4,8 @@ part of dcs
 
 pub data Change { position: Size, old_code: Code, new_code: Code }
 
-// Both lists are in rising order of position. A stuck channel had no free code in its turn, and
-// still has the code that it began with.
+// Both lists are in rising order of position. A stuck channel is still flagged with an earlier
+// one, and has the code that it began with.
 pub data Repair { changes: List<Change>, stuck: List<Size> }
 
 // Takes the channels once, in order, and gives each that's flagged with an earlier one its lowest
@@ -54,8 +54,8 @@ pub fn Directory.repair(edit self) -> Repair {
     }
   }
 
-  // A channel that was stuck may have changed since, in its partner's turn.
-  stuck.retain(position => @codes[position] == old_codes[position])
+  // A later turn may have cleared a channel's clash, by recoding a partner.
+  stuck.retain(position => @is_flagged_with_earlier(position))
 
   prove every pair: Pair {
     if @flags(pair) {

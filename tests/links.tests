@@ -220,7 +220,7 @@ test "a channel that was stuck, and then changes with its partner, is listed onl
   expect pairs_of(directory).is_empty()
 }
 
-test "a stuck channel stays listed when the one that it clashed with changes later" {
+test "a channel isn't stuck if the one that it clashed with changes later" {
   // Channel 52 overlaps the crowd and 51.
   var directory = directory_of(
     crowd_without(:d023, 146_940)
@@ -228,7 +228,7 @@ test "a stuck channel stays listed when the one that it clashed with changes lat
   )
   directory.link(51, 54)
   expect directory.repair()
-    == Repair { changes: [change(51, :d023, :d025), change(54, :d023, :d025)], stuck: [52] }
+    == Repair { changes: [change(51, :d023, :d025), change(54, :d023, :d025)], stuck: [] }
   expect pairs_of(directory).is_empty()
 }
 
