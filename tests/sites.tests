@@ -139,6 +139,28 @@ test "the 53rd channel at one site is stuck" {
   expect directory.repair() == Repair { changes: [], stuck: [52] }
 }
 
+fn along_105_west(latitude: Int, code: Code) -> Channel {
+  Channel { code, site: usual_site(latitude: latitude) }
+}
+
+test "a repair comes back to a channel when a later turn frees a code for it" {
+  var directory = directory_of(
+    [
+      along_105_west(40_000_000, :d023),
+      along_105_west(39_200_000, :d025),
+      along_105_west(40_500_000, :d023),
+    ]
+      + plain.low_codes[2..].map(code => along_105_west(41_300_000, code))
+      + [along_105_west(40_000_000, :d025)]
+  )
+  changes = [
+    Change { position: 2, old_code: :d023, new_code: :d025 },
+    Change { position: 53, old_code: :d025, new_code: :d026 },
+  ]
+  expect directory.repair() == Repair { changes, stuck: [] }
+  expect pairs_of(directory).is_empty()
+}
+
 test "an empty directory needs no repair" {
   var directory = Directory()
   expect directory.repair() == Repair { changes: [], stuck: [] }
