@@ -114,14 +114,23 @@ fn is_flagged_with_earlier(channels: [Channel], position: Size) -> Bool {
   clashes_of(channels, position).any(other => other < position)
 }
 
-pub fn repair(edit channels: List<Channel>) -> Repair {
-  before = copy channels
+// Says whether any code changed.
+fn make_pass(edit channels: List<Channel>) -> Bool {
+  var has_changed = false
   for position in 0..channels.size {
     if not is_flagged_with_earlier(channels, position) { continue }
     if free_codes_for(channels, position).min_by(code => code.number) is some(code) {
       recode(edit channels, position, code)
+      has_changed = true
     }
   }
+
+  has_changed
+}
+
+pub fn repair(edit channels: List<Channel>) -> Repair {
+  before = copy channels
+  while make_pass(edit channels) {}
 
   var report = Repair { changes: [], stuck: [] }
   for position, channel in channels {

@@ -27,6 +27,11 @@ pub fn Directory.repair(edit self) -> Repair {
   claim lists_changes(result.changes, old @codes, @codes)
   claim is_rising(result.stuck) and every position in result.stuck { position < @codes.size }
 
+  // No stuck channel has a free code.
+  claim every position in result.stuck {
+    every code: Code { not @is_suitable(@codes, position, code) }
+  }
+
   // No pair is new, a recoded channel is in none, and the later channel of each is stuck.
   claim every pair: Pair {
     if @flags(pair) {

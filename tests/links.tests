@@ -246,17 +246,21 @@ test "a channel isn't stuck once its clash has gone, even if no code was free in
   expect pairs_of(directory).is_empty()
 }
 
-// The partners are anywhere in the order. A few pairs' bands overlap, and there are too few codes
-// for all.
-test "a crowded repair with links agrees with the plain one, and does no harm" {
-  var rng = random.new(each(0..4))
-  var channels = List.filled_by(240, _ => on(146_940 + rng.below(60), Code.all[rng.below(20)]))
+// The partners are anywhere in the order, and each pair takes the code of one of them.
+fn link_some(edit channels: List<Channel>, link_count: Size, edit rng: random.Rng) {
   var order = List.filled_by(channels.size, position => position)
   rng.shuffle(edit order)
-  for ends in order[..160].chunks(2) {
+  for ends in order[..2 * link_count].chunks(2) {
     channels[ends[1]].code = channels[ends[0]].code
     plain.link(edit channels, ends[0], ends[1])
   }
+}
+
+// A few partners' bands overlap, and there are too few codes for all.
+test "a crowded repair with links agrees with the plain one, and does no harm" {
+  var rng = random.new(each(0..4))
+  var channels = List.filled_by(240, _ => on(146_940 + rng.below(60), Code.all[rng.below(20)]))
+  link_some(edit channels, 80, edit rng)
 
   var directory = directory_of(channels)
   before = Set.of(pairs_of(directory))
@@ -271,4 +275,21 @@ test "a crowded repair with links agrees with the plain one, and does no harm" {
     expect before.has((first, second)) and repair.stuck.has(second)
     expect not changed.has(first) and not changed.has(second)
   }
+}
+
+// Channels with no site take all but ten alias pairs, so one turn often frees a code for another.
+// About half of these directories need a second pass.
+test "one repair finishes the job, however the turns depend on each other" {
+  var rng = random.new(each(0..20))
+  var channels =
+    List.filled_by(200, _ => on(146_000 + rng.below(400), plain.low_codes[rng.below(10)]))
+  link_some(edit channels, 60, edit rng)
+  channels += plain.low_codes[10..].map(code => Channel { code })
+
+  var directory = directory_of(channels)
+  repair = directory.repair()
+  expect repair.stuck.all(position => directory.free_codes_for(position).is_empty())
+  expect Set.of(repair.stuck) == Set.of(directory.flagged_pairs().map(pair => pair.second))
+  expect repair == plain.repair(edit channels)
+  expect directory.repair() == Repair { changes: [], stuck: repair.stuck }
 }
