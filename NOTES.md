@@ -13,7 +13,7 @@ None.
 7. A mask is refused exactly when it has a bit that stands for no code. Any other mask is kept as it is.
 8. Two channels with sites are neighbors when their frequencies differ by less than half the sum of their widths, and their great-circle distance, on a sphere of radius 6,371 km, is at most the sum of their reaches. Within one meter of that limit either answer will do, but it's the same in both orders and in every call. A channel with no site is everyone's neighbor. But partners are never each other's neighbors, whatever their sites.
 9. A code is free for a channel exactly when recoding to it would leave that channel, and any partner, flagged with none. So partners have the same free codes.
-10. A repair never makes a new flagged pair. A channel that it recodes ends up flagged with none. Afterward, a channel is stuck exactly when it's flagged with an earlier one.
+10. A repair never makes a new flagged pair. A channel that it recodes ends up flagged with none. Afterward, a channel is stuck exactly when it's flagged with an earlier one, and no stuck channel has a free code. So a second repair changes nothing.
 11. A site's number that's out of range, or a position that doesn't exist, is refused without a crash, and nothing changes.
 12. Two linked channels always have the same code. Each is the other's only partner, for good.
 13. A link is refused without a crash, and nothing changes, for the first of these that applies: a position doesn't exist, the two are the same, either has a partner, or their codes differ, even if they're aliases. Linking changes no code, and no flag but the partners' own, which it removes.

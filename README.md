@@ -48,7 +48,7 @@ Each channel is known by its position, which counts from 0. Two channels are *fl
 
 A channel with no site is everyone's neighbor but its partner's. A code is *free* for a channel if recoding to it would leave that channel, and any partner (see below), flagged with none.
 
-A repair takes the channels once, in order of position, and each sees the changes so far. One that's flagged with an earlier channel gets its lowest free code, counting its later neighbors too. If none is free, it keeps its code. The *stuck* channels are those that are still flagged with an earlier one when the repair returns.
+A repair passes through the channels in order of position, and each sees the changes so far. One that's flagged with an earlier channel gets its lowest free code, counting its later neighbors too. If none is free, it keeps its code. The repair then makes another pass from position 0, and so on until one changes nothing. The *stuck* channels are those that are still flagged with an earlier one when it returns. None of them has a free code, so a second repair changes nothing.
 
 Two channels with the same code can be *linked*, such as a repeater's input and output. Each is then the other's *partner* for good, and recoding either recodes both. So they have the same free codes. A repair recodes both too, even if the partner comes earlier, and lists both as changed.
 
@@ -109,7 +109,7 @@ With no sites, listing the pairs of 10,000 random channels takes about 5 ms. But
 - Linking removes the partners' own flag, and changes no other flag, and no code or site. It's refused exactly when a position doesn't exist, the two are the same, either has a partner, or their codes differ. The refusal names the first of those that applies, and nothing changes.
 - Recoding changes that channel's code and its partner's, and no other code or site. A position is refused exactly when it doesn't exist, and then nothing changes.
 - A repair treats each channel as described above, linked or not, and changes no site. It returns just the changes that it made, and the stuck channels, both in rising order.
-- A repair never makes a new flagged pair, and a channel that it recodes ends up flagged with none. Afterward, a channel is stuck exactly when it's flagged with an earlier one.
+- A repair never makes a new flagged pair, and a channel that it recodes ends up flagged with none. Afterward, a channel is stuck exactly when it's flagged with an earlier one, and no stuck channel has a free code.
 - `from_number` returns a code for its own number and for no other Int, and `decode` for its own word and no other.
 - `parse` returns a code exactly when the text is all octal digits, and they spell its number. There may be any number of leading zeros.
 - A set has a code exactly when that code's bit is set in its mask. `from_mask` refuses just the masks that have any of bits 104 to 127, and keeps every other one as it is, so any set reads back from its mask.

@@ -5,23 +5,17 @@ part of dcs
 pub data Change { position: Size, old_code: Code, new_code: Code }
 
 // Both lists are in rising order of position. A stuck channel is still flagged with an earlier
-// one, and has the code that it began with.
+// one, and has no free code.
 pub data Repair { changes: List<Change>, stuck: List<Size> }
 
-// Takes the channels once, in order, and gives each that's flagged with an earlier one its lowest
-// free code, which any partner gets too. If there's none, the channel keeps its code and is stuck.
+// Passes through the channels in order, until a pass changes nothing. In its turn, a channel that's
+// flagged with an earlier one gets its lowest free code, if it has one, and so does any partner.
 pub fn Directory.repair(edit self) -> Repair {
   claim @codes.size == old @codes.size and @has_sites_of(old self) and @has_links_of(old self)
-  claim @codes == (old self).codes_after_turns(@codes.size)
+  claim any passes in 0..=@codes.size { @codes == (old self).codes_after_passes(passes) }
   claim every position in 0..@codes.size {
     result.stuck.has(position)
       == any first in 0..position { @flags(Pair { first, second: position }) }
-  }
-
-  claim if (old self).has_no_links() {
-    every position in 0..@codes.size {
-      had_its_turn(old self, @codes, position, result.stuck.has(position))
-    }
   }
 
   claim lists_changes(result.changes, old @codes, @codes)
@@ -41,40 +35,30 @@ pub fn Directory.repair(edit self) -> Repair {
     }
   }
 
-  spec before = self
   old_codes = copy @codes
+  while @make_pass() {}
+
   var stuck = List<Size>()
   for position in 0..@codes.size {
-    invariant @codes == before.codes_after_turns(position)
-    invariant is_rising(stuck) and every done in stuck { done < position }
-    invariant every done in 0..position { stuck.has(done) == before.is_stuck_in_turn(done) }
+    if @is_flagged_with_earlier(position) { stuck.push(position) }
+  }
 
-    proof turn_is_followed(before, self, position)
+  Repair { changes: changes_between(old_codes, @codes), stuck }
+}
+
+// Gives each channel a turn, and says whether any code changed.
+fn Directory.make_pass(edit self) -> Bool {
+  var has_changed = false
+  for position in 0..@codes.size {
     if not @is_flagged_with_earlier(position) { continue }
 
     if @free_codes_with_partner(position).first() is some(new_code) {
       @set_code(position, new_code)
-    } else {
-      stuck.push(position)
+      has_changed = true
     }
   }
 
-  // A later turn may have cleared a channel's clash, by recoding a partner.
-  stuck.retain(position => @is_flagged_with_earlier(position))
-
-  prove every pair: Pair {
-    if @flags(pair) {
-      before.flags(pair)
-        and stuck.has(pair.second)
-        and @codes[pair.first] == before.codes[pair.first]
-        and @codes[pair.second] == before.codes[pair.second]
-    }
-  } by {
-    flagged_pair_was_left_alone(before, @codes.size, pair.first, pair.second)
-  }
-
-  proof turns_without_links(before, @codes.size)
-  Repair { changes: changes_between(old_codes, @codes), stuck }
+  has_changed
 }
 
 fn changes_between(before: [Code], after: [Code]) -> List<Change> {
@@ -106,27 +90,31 @@ fn Directory.is_flagged_with_earlier(self, position: Size) -> Bool {
   )
 }
 
-// Returns the codes that a repair has reached once this many channels have had their turns.
-pub spec fn Directory.codes_after_turns(self, turns: Size) -> [Code] {
-  require turns <= @codes.size
+// Returns the codes that a repair has reached after this many passes.
+pub spec fn Directory.codes_after_passes(self, passes: Size) -> [Code] {
+  claim result.size == @codes.size
+
+  if passes == 0 {
+    @codes
+  } else {
+    @codes_after_turns(@codes_after_passes(passes - 1), @codes.size)
+  }
+}
+
+// Returns what a pass has made of `start` once this many channels have had their turns.
+pub spec fn Directory.codes_after_turns(self, start: [Code], turns: Size) -> [Code] {
+  require turns <= start.size == @codes.size
 
   claim result.size == @codes.size
 
-  if turns == 0 { return @codes }
+  if turns == 0 { return start }
   position = turns - 1
-  codes = @codes_after_turns(position)
+  codes = @codes_after_turns(start, position)
   if @clashes_with_earlier(codes, position) and @lowest_suitable(codes, position) is some(code) {
     @recoded(codes, position, code)
   } else {
     codes
   }
-}
-
-pub spec fn Directory.is_stuck_in_turn(self, position: Size) -> Bool {
-  require position < @codes.size
-
-  codes = @codes_after_turns(position)
-  @clashes_with_earlier(codes, position) and @lowest_suitable(codes, position) is none
 }
 
 pub spec fn Directory.clashes_with_earlier(self, codes: [Code], position: Size) -> Bool {
@@ -152,50 +140,6 @@ pub spec fn Directory.is_suitable(self, codes: [Code], position: Size, code: Cod
 
   after = @recoded(codes, position, code)
   @is_clear(after, position) and @is_clear(after, @partner(position) else position)
-}
-
-// Says whether a channel in a directory with no links was treated as `repair` says, given the codes
-// that the repair ended with.
-pub spec fn had_its_turn(before: Directory, after: [Code], position: Size, is_stuck: Bool) -> Bool {
-  opaque
-
-  require position < after.size == before.codes.size
-
-  old_code = before.codes[position]
-  new_code = after[position]
-  if not any other in 0..position {
-    would_clash_in_turn(before, after, position, old_code, other)
-  } {
-    new_code == old_code and not is_stuck
-  } else if is_stuck {
-    new_code == old_code and every code: Code { not was_free(before, after, position, code) }
-  } else {
-    was_free(before, after, position, new_code) and every code: Code {
-      if was_free(before, after, position, code) { new_code.number <= code.number }
-    }
-  }
-}
-
-pub spec fn was_free(before: Directory, after: [Code], position: Size, code: Code) -> Bool {
-  require position < after.size == before.codes.size
-
-  every other in 0..after.size {
-    other == position or not would_clash_in_turn(before, after, position, code, other)
-  }
-}
-
-// In a channel's turn, the earlier ones have their final codes, and the later ones their first.
-pub spec fn would_clash_in_turn(
-  before: Directory,
-  after: [Code],
-  position: Size,
-  code: Code,
-  other: Size,
-) -> Bool {
-  require other < after.size == before.codes.size
-
-  code.clashes_with(if other < position { after[other] } else { before.codes[other] })
-    and are_neighbors(before.site(position), before.site(other))
 }
 
 // Says whether the changes are just the codes that differ, in rising order of position.

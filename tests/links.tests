@@ -200,7 +200,7 @@ test "partners at one site don't count against each other, but do against a prop
   expect directory.free_codes_at(each(usual_site(), none)).complement().codes() == [:d023, :d047]
 }
 
-test "a channel that was stuck, and then changes with its partner, is listed only as changed" {
+test "a channel with no free code in its turn can change in its partner's, or in the next pass" {
   // Channel 51 overlaps the crowd and 53, which has the one code left until its own turn.
   var directory = directory_of(
     crowd_without(:d026, 146_940) + [
@@ -212,7 +212,10 @@ test "a channel that was stuck, and then changes with its partner, is listed onl
     ]
   )
   var unlinked = copy directory
-  expect unlinked.repair().stuck == [51]
+  expect unlinked.repair() == Repair {
+    changes: [change(51, :d023, :d026), change(53, :d026, :d025), change(55, :d023, :d025)],
+    stuck: [],
+  }
 
   directory.link(51, 55)
   changes = [change(51, :d023, :d026), change(53, :d026, :d025), change(55, :d023, :d026)]
