@@ -6,7 +6,19 @@ must be proved
 must not panic
 must terminate
 
+import sorted
 import u128 { U128 }
 
-part word, code, code_set, alias, site, globe, site_index, directory, link, repair
+part word
+part code
+part code_set
+part alias
+part site
+part globe
+part bounds
+part site_tree
+part site_index
+part directory
+part link
+part repair
 part proofs/code_set, proofs/repair

@@ -252,17 +252,9 @@ fn Directory.taken_near(self, site: Site, ignored: Size?) -> CodeSet {
 
   var taken = CodeSet()
   candidates = @index.candidates(site, @codes.size)
-  for at, position in candidates {
+  for position in candidates {
     invariant every code: Code {
       if taken.has(code) { not @is_free(code, site, ignored) }
-    }
-
-    invariant every other in candidates[..at] {
-      every code: Code {
-        if not @is_same_or_partner(ignored, other) and @would_flag(code, site, other) {
-          taken.has(code)
-        }
-      }
     }
 
     clashing = @codes[position].aliases()

@@ -86,7 +86,7 @@ fn Directory.is_flagged_with_earlier(self, position: Size) -> Bool {
     else return @clashing_with(code).first_where(other => other != partner) != position
   candidates = @index.candidates(site, @codes.size)
   candidates.any(
-    other => @is_flagged_with(other, code, site) and other < position and other != partner
+    other => other < position and @is_flagged_with(other, code, site) and other != partner
   )
 }
 

@@ -191,7 +191,7 @@ test "a crowded repair agrees with the plain one, and does no harm" {
   }
 }
 
-// The channels fall in many regions of the index, with very different widths and reaches.
+// The channels fall in many parts of the index, with very different widths and reaches.
 test "channels of every size are found, around a pole, the date line or anywhere else" {
   north = each(-90_000_000, -10_000_000, 35_000_000, 70_000_000)
   east = each(-10_000_000, 170_000_000)
@@ -209,6 +209,26 @@ test "channels of every size are found, around a pole, the date line or anywhere
   })
 
   expect pairs_of(directory_of(channels)) == plain.flagged_pairs(channels)
+}
+
+// The index rebuilds parts of itself as it grows, so this looks after every step.
+test "a lookup finds its neighbors however many channels have been added, at any range" {
+  reach = each(20, 2000, 200_000)
+  var rng = random.new(reach), directory = Directory(), channels = List<Channel>()
+  for _ in 0..600 {
+    site = usual_site(
+      frequency: 146_940_000 + 12_500 * rng.below(2),
+      latitude: rng.below(200 * reach),
+      longitude: rng.below(200 * reach),
+      reach: reach,
+    )
+    expect directory.clashing_at(:d023, site)
+      == plain.flagged_with(channels, Channel { code: :d023, site })
+
+    channel = Channel { code: :d023, site: if rng.chance(0.1) { none } else { site } }
+    directory.add_at(channel.code, channel.site)
+    channels.push(channel)
+  }
 }
 
 // There are few of each choice, so that channels often meet. No distance is near a sum of reaches.
