@@ -36,29 +36,69 @@ pub fn Directory.repair(edit self) -> Repair {
   }
 
   old_codes = copy @codes
-  while @make_pass() {}
+  var standings = List.filled(@codes.size, Standing.due)
+  while @make_pass(edit standings) {}
 
   var stuck = List<Size>()
-  for position in 0..@codes.size {
-    if @is_flagged_with_earlier(position) { stuck.push(position) }
+  for position, standing in standings {
+    if standing is :stuck { stuck.push(position) }
   }
 
   Repair { changes: changes_between(old_codes, @codes), stuck }
 }
 
-// Gives each channel a turn, and says whether any code changed.
-fn Directory.make_pass(edit self) -> Bool {
-  var has_changed = false
-  for position in 0..@codes.size {
-    if not @is_flagged_with_earlier(position) { continue }
+// What a repair knows of a channel. One that's `settled` is flagged with no earlier channel, and
+// stays so. One that's `stuck` is `due` another turn once a code changes near it or its partner.
+type Standing = due | settled | stuck
 
-    if @free_codes_with_partner(position).first() is some(new_code) {
-      @set_code(position, new_code)
-      has_changed = true
-    }
+// Says whether any code changed. There can be a pass for every change, so it skips the channels
+// whose turns are known to change nothing.
+fn Directory.make_pass(edit self, edit standings: List<Standing>) -> Bool {
+  var has_changed = false, next = 0
+  while standings[next..].find(:due) is some(skipped) {
+    position = next + skipped
+    if @take_turn(position, edit standings) { has_changed = true }
+    next = position + 1
   }
 
   has_changed
+}
+
+// Says whether the channel was recoded.
+fn Directory.take_turn(edit self, position: Size, edit standings: List<Standing>) -> Bool {
+  if not @is_flagged_with_earlier(position) {
+    standings[position] = :settled
+    return false
+  }
+
+  new_code = @free_codes_with_partner(position).first() else {
+    standings[position] = :stuck
+    return false
+  }
+
+  @set_code(position, new_code)
+  standings[position] = :settled
+  @reconsider_near(position, edit standings)
+  if @partners.get(position) is some(partner) { @reconsider_near(partner, edit standings) }
+  true
+}
+
+// A change of code can clear a neighbor's clash, or free a code for that neighbor and its partner.
+fn Directory.reconsider_near(self, changed: Size, edit standings: List<Standing>) {
+  site = @index.site_of(changed) else {
+    for position in 0..standings.size { reconsider(edit standings, position) }
+    return
+  }
+
+  for position in @index.candidates(site, @codes.size) {
+    if not @index.is_neighbor(position, site) { continue }
+    reconsider(edit standings, position)
+    if @partners.get(position) is some(partner) { reconsider(edit standings, partner) }
+  }
+}
+
+fn reconsider(edit standings: List<Standing>, position: Size) {
+  if standings[position] is :stuck { standings[position] = :due }
 }
 
 fn changes_between(before: [Code], after: [Code]) -> List<Change> {
