@@ -274,14 +274,19 @@ fn Directory.taken_near(self, site: Site, ignored: Size?) -> CodeSet {
 fn Directory.taken_anywhere(self, ignored: Size?) -> CodeSet {
   claim every code: Code { result.has(code) != @is_free(code, none, ignored) }
 
+  partner = if ignored is some(position) { @partners.get(position) } else { none }
   proof codes_are_in_order()
-  CodeSet.of(Code.all.filter(code => @is_used_by_another(code, ignored)))
+  CodeSet.of(Code.all.filter(code => @is_used_by_another(code, ignored, partner)))
 }
 
-fn Directory.is_used_by_another(self, code: Code, ignored: Size?) -> Bool {
+fn Directory.is_used_by_another(self, code: Code, ignored: Size?, partner: Size?) -> Bool {
+  proved require every position: Size {
+    @is_same_or_partner(ignored, position) == (position == ignored or position == partner)
+  }
+
   claim result != @is_free(code, none, ignored)
 
-  @clashing_with(code).any(position => not @is_same_or_partner(ignored, position))
+  @clashing_with(code).any(position => position != ignored and position != partner)
 }
 
 // Returns each pair of neighbors whose alias sets share a code, in order of `first` and then
