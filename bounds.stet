@@ -52,3 +52,12 @@ fn Span.joined(self, other: Span) -> Span {
 }
 
 fn Span.middle(self) -> Int { (@low + @high) / 2 }
+
+spec fn Bounds.contains(self, other: Bounds) -> Bool {
+  @x.contains(other.x)
+    and @y.contains(other.y)
+    and @z.contains(other.z)
+    and @band.contains(other.band)
+}
+
+spec fn Span.contains(self, other: Span) -> Bool { @low <= other.low and other.high <= @high }

@@ -6,7 +6,6 @@ must be proved
 must not panic
 must terminate
 
-import sorted
 import u128 { U128 }
 
 part word
@@ -21,4 +20,4 @@ part site_index
 part directory
 part link
 part repair
-part proofs/code_set, proofs/repair
+part proofs/code_set, proofs/site_tree, proofs/repair

@@ -172,8 +172,17 @@ pub fn Directory.clashing_at(self, code: Code, site: Site?) -> List<Size> {
   claim is_rising(result)
 
   known = site else return copy @clashing_with(code)
-  candidates = @index.candidates(known, @codes.size)
-  var clashing = candidates.filter(position => @is_flagged_with(position, code, known))
+  var clashing = List<Size>()
+  for position in @index.candidates(known, @codes.size) {
+    invariant every other in _rest.remaining() { other < @codes.size }
+    invariant every other in clashing { @would_flag(code, known, other) }
+    invariant every other in 0..@codes.size {
+      if @would_flag(code, known, other) { clashing.has(other) or _rest.remaining().has(other) }
+    }
+
+    if @is_flagged_with(position, code, known) { clashing.push(position) }
+  }
+
   clashing.sort()
   clashing.dedup()  // The index doesn't promise to list a candidate just once.
   clashing
@@ -225,6 +234,18 @@ pub fn Directory.free_codes_for(self, position: Int) -> CodeSet fails NoSuchChan
   }
 
   if not 0 <= position < @codes.size { fail NoSuchChannel { position } }
+
+  prove every code: Code {
+    every pair: Pair {
+      if @is_suitable(@codes, position, code)
+          and @would_clash(@recoded(@codes, position, code), pair.first, pair.second) {
+        @would_clash(@codes, pair.first, pair.second)
+      }
+    }
+  } by {
+    free_code_leaves_clashes_alone(self, @codes, position, code, pair.first, pair.second)
+  }
+
   @free_codes_with_partner(position)
 }
 
@@ -257,6 +278,15 @@ fn Directory.taken_near(self, site: Site, ignored: Size?) -> CodeSet {
       if taken.has(code) { not @is_free(code, site, ignored) }
     }
 
+    invariant every other in _rest.remaining() { other < @codes.size }
+    invariant every other in 0..@codes.size {
+      every code: Code {
+        if not @is_same_or_partner(ignored, other) and @would_flag(code, site, other) {
+          taken.has(code) or _rest.remaining().has(other)
+        }
+      }
+    }
+
     clashing = @codes[position].aliases()
     takes_more = taken.union(clashing) != taken
     if takes_more
@@ -275,14 +305,21 @@ fn Directory.taken_anywhere(self, ignored: Size?) -> CodeSet {
   claim every code: Code { result.has(code) != @is_free(code, none, ignored) }
 
   partner = if ignored is some(position) { @partners.get(position) } else { none }
+  var taken = CodeSet()
   proof codes_are_in_order()
-  CodeSet.of(Code.all.filter(code => @is_used_by_another(code, ignored, partner)))
+  for at, code in Code.all {
+    invariant every other: Code {
+      taken.has(other) == (Int(other) < at and not @is_free(other, none, ignored))
+    }
+
+    if @is_used_by_another(code, ignored, partner) { taken.add(code) }
+  }
+
+  taken
 }
 
 fn Directory.is_used_by_another(self, code: Code, ignored: Size?, partner: Size?) -> Bool {
-  proved require every position: Size {
-    @is_same_or_partner(ignored, position) == (position == ignored or position == partner)
-  }
+  proved require partner == if ignored is some(position) { @partner(position) } else { none }
 
   claim result != @is_free(code, none, ignored)
 

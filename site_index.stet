@@ -13,6 +13,19 @@ type SiteIndex {
   siteless: List<Size> = [],
   forest: Forest = Forest {},
 }
+  claim @filed_end <= @sites.size and 0 <= @waiting_count <= @sites.size
+  claim every position in @siteless { position < @sites.size }
+  claim every position: Size {
+    if lists(@forest.nodes, position) { position < @sites.size }
+  }
+  claim every position, entry in @sites {
+    position >= @filed_end
+      or if entry is some(site) {
+        holds(@forest.nodes, position, site.bounds())
+      } else {
+        @siteless.has(position)
+      }
+  }
 
 fn SiteIndex.site_of(self, position: Size) -> Site? {
   if position < @sites.size { @sites[position] } else { none }
@@ -33,18 +46,41 @@ fn SiteIndex.add(edit self, position: Size, site: Site) {
 }
 
 fn SiteIndex.file_waiting(edit self) {
+  claim identical(@sites, old @sites)
+
   var positions = @forest.take_small_trees()
+  spec taken = positions
   for position in @filed_end..@sites.size {
+    invariant every other in positions { other < @sites.size }
+    invariant every other in taken { positions.has(other) }
+    invariant every other in @siteless { other < @sites.size }
+    invariant every other in old @siteless { @siteless.has(other) }
+    invariant every other in @filed_end..position {
+      if @sites[other] is none { @siteless.has(other) } else { positions.has(other) }
+    }
+
     if @sites[position] is none { @siteless.push(position) } else { positions.push(position) }
   }
 
-  @forest.add_tree(positions.filter_map(position => @sites[position].map(site => Entry {
-    position,
-    bounds: site.bounds(),
-  })))
-
+  @forest.add_tree(entries_of(@sites, positions))
   @filed_end = @sites.size
   @waiting_count = 0
+}
+
+fn entries_of(sites: [Site?], positions: [Size]) -> List<Entry> {
+  proved require every position in positions { position < sites.size }
+
+  claim every entry in result { entry.position < sites.size }
+  claim every position in positions {
+    if sites[position] is some(site) { result.has(Entry { position, bounds: site.bounds() }) }
+  }
+
+  var entries = List<Entry>()
+  for position in positions {
+    if sites[position] is some(site) { entries.push(Entry { position, bounds: site.bounds() }) }
+  }
+
+  entries
 }
 
 // Says whether the channel at this position is a neighbor of the site.
@@ -66,6 +102,27 @@ fn SiteIndex.candidates(self, site: Site, channel_count: Size) -> Candidates {
     if are_neighbors(site, @site_of(position)) { result.remaining().has(position) }
   }
 
+  prove every position: Size {
+    if found_in(@forest.nodes, site.bounds()).has(position) { position < @sites.size }
+  } by {
+    search_finds_only_listed(@forest.nodes, site.bounds(), position)
+  }
+
+  prove every position in 0..@filed_end {
+    if @sites[position] is some(other) and are_neighbors(site, other) {
+      found_in(@forest.nodes, site.bounds()).has(position)
+    }
+  } by {
+    if @sites[position] is some(other) {
+      neighbors_have_boxes_that_meet(site, other)
+      search_misses_none(@forest.nodes, site.bounds(), position, other.bounds())
+    }
+  }
+
+  prove every position in @filed_end..channel_count {
+    range_list(@filed_end, channel_count)[position - @filed_end] == position
+  }
+
   Candidates {
     listed: @siteless,
     nodes: @forest.nodes,
@@ -84,6 +141,7 @@ type Candidates {
   unfiled_start: Size,
   unfiled_end: Size,
 }
+  claim are_nested(@nodes)
 
 Candidates is Iterator {
   fn next(edit self) -> Size? {
@@ -94,6 +152,9 @@ Candidates is Iterator {
     }
 
     while @listed.is_empty() and @nodes.last() is some(node) {
+      invariant are_nested(@nodes) and @remaining() == (old self).remaining()
+      decreases @nodes.size
+
       if node.bounds.meets(@bounds) {
         @listed = node.positions
         @nodes = @nodes[..@nodes.size - 1]

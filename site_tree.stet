@@ -10,6 +10,7 @@ const leaf_size = 16
 
 // The trees are one after another, largest first, and each node comes just after those below it.
 type Forest { nodes: List<Node> = [] }
+  claim are_nested(@nodes)
 
 // The nodes below this one begin at `start`. A leaf has none, and only a leaf has positions.
 type Node { bounds: Bounds, start: Size, positions: List<Size> = [] }
@@ -18,6 +19,18 @@ type Entry { position: Size, bounds: Bounds }
 
 // Removes the trees that a new leaf has to be merged with, and returns their positions.
 fn Forest.take_small_trees(edit self) -> List<Size> {
+  claim every position: Size {
+    every bounds: Bounds {
+      if holds(old @nodes, position, bounds) {
+        holds(@nodes, position, bounds) or result.has(position)
+      }
+    }
+  }
+
+  claim every position: Size {
+    if lists(@nodes, position) or result.has(position) { lists(old @nodes, position) }
+  }
+
   var positions = List<Size>(), start = @nodes.size, merged_size = 1
   while start > 0 and @tree_size(start) == merged_size {
     start = @nodes[start - 1].start
@@ -30,47 +43,83 @@ fn Forest.take_small_trees(edit self) -> List<Size> {
 }
 
 // Returns how many nodes are in the tree that stops at `end`.
-fn Forest.tree_size(self, end: Size) -> Int { end - @nodes[end - 1].start }
+fn Forest.tree_size(self, end: Size) -> Int {
+  require 0 < end <= @nodes.size
+
+  end - @nodes[end - 1].start
+}
 
 fn Forest.add_tree(edit self, take entries: List<Entry>) {
+  claim @has_added(old self, old entries)
+
+  spec before = self
   arrange(edit entries)
-  for leaf in entries.chunks(leaf_size) {
-    @add_leaf(leaf)
-    while @join_last_two() {}
+  var done = 0
+  while done < entries.size {
+    invariant 0 <= done <= entries.size and @has_added(before, entries[..done])
+
+    end = min(done + leaf_size, entries.size)
+    @add_leaf(entries[done..end])
+    @join_equal_trees()
+    done = end
   }
 }
 
 fn Forest.add_leaf(edit self, entries: [Entry]) {
+  require not entries.is_empty()
+
+  claim @has_added(old self, entries)
+
   var bounds = entries[0].bounds
-  for entry in entries { bounds = bounds.joined(entry.bounds) }
+  for at, entry in entries {
+    invariant every earlier in entries[..at] { bounds.contains(earlier.bounds) }
+
+    bounds = bounds.joined(entry.bounds)
+  }
+
   @nodes.push(Node { bounds, start: @nodes.size, positions: entries.map(entry => entry.position) })
 }
 
-// Puts the last two trees under a new node if they're of one size, and says whether they were.
-fn Forest.join_last_two(edit self) -> Bool {
-  right = @nodes.last() else return false
-  if right.start == 0 or @tree_size(right.start) != @tree_size(@nodes.size) { return false }
+// Puts the last two trees under a new node, for as long as they're of one size.
+fn Forest.join_equal_trees(edit self) {
+  require not @nodes.is_empty()
 
-  left = @nodes[right.start - 1]
-  @nodes.push(Node { bounds: left.bounds.joined(right.bounds), start: left.start })
-  true
+  claim @has_added(old self, [])
+
+  spec before = self
+  loop {
+    invariant not @nodes.is_empty() and @has_added(before, [])
+    decreases @nodes[@nodes.size - 1].start
+
+    right = @nodes[@nodes.size - 1]
+    if right.start == 0 or @tree_size(right.start) != @tree_size(@nodes.size) { return }
+
+    left = @nodes[right.start - 1]
+    @nodes.push(Node { bounds: left.bounds.joined(right.bounds), start: left.start })
+  }
 }
 
 // Orders the entries so that each half is close together, and each half of a half, down to a leaf.
 // The answers are the same in any order.
 fn arrange(edit entries: List<Entry>) {
+  claim is_permutation(entries, old entries)
+
   var size = entries.size
   while size > leaf_size {
-    for start in 0..=entries.size - size by size { halve(edit entries[start..start + size]) }
+    for start in 0..=entries.size - size by size {
+      sort_along_most_spread_axis(edit entries[start..start + size])
+    }
+
     size /= 2
   }
 }
 
-fn halve(edit entries: [Entry]) {
-  axis = Axis.all.max_by(axis => spread(entries, axis)) else return
-  sorted.select_nth(edit entries, entries.size / 2, (a, b) => {
-    a.bounds.along(axis).middle() < b.bounds.along(axis).middle()
-  })
+fn sort_along_most_spread_axis(edit entries: [Entry]) {
+  claim is_permutation(entries, old entries)
+
+  if Axis.all.max_by(axis => spread(entries, axis)) is some(axis) {
+    entries.sort_by_int(entry => entry.bounds.along(axis).middle())
+  }
 }
 
 // Returns how far apart the entries are along an axis, for their size. That has no unit, so a
@@ -90,6 +139,8 @@ fn spread(entries: [Entry], axis: Axis) -> F64 {
 // Returns the positions in the leaves whose boxes meet `bounds`. A search goes from the last node
 // to the first, and skips all that's below a node whose box doesn't.
 spec fn found_in(nodes: [Node], bounds: Bounds) -> [Size] {
+  require are_nested(nodes)
+
   decreases nodes.size
 
   node = nodes.last() else return []
@@ -98,4 +149,37 @@ spec fn found_in(nodes: [Node], bounds: Bounds) -> [Size] {
   } else {
     found_in(nodes[..node.start], bounds)
   }
+}
+
+// Says whether each node's box contains those of all the nodes below it.
+spec fn are_nested(nodes: [Node]) -> Bool {
+  every at, node in nodes {
+    node.start <= at and every below in node.start..at { node.bounds.contains(nodes[below].bounds) }
+  }
+}
+
+spec fn lists(nodes: [Node], position: Size) -> Bool {
+  any node in nodes { node.positions.has(position) }
+}
+
+// Says whether the position is in a leaf whose box contains `bounds`.
+spec fn holds(nodes: [Node], position: Size, bounds: Bounds) -> Bool {
+  any node in nodes {
+    node.positions.has(position) and node.bounds.contains(bounds)
+  }
+}
+
+// Says whether the forest holds these entries and all that it did before, and nothing else.
+spec fn Forest.has_added(self, before: Forest, entries: [Entry]) -> Bool {
+  (every entry in entries { holds(@nodes, entry.position, entry.bounds) })
+    and (every position: Size {
+      every bounds: Bounds {
+        if holds(before.nodes, position, bounds) { holds(@nodes, position, bounds) }
+      }
+    })
+    and every position: Size {
+      if lists(@nodes, position) {
+        lists(before.nodes, position) or any entry in entries { entry.position == position }
+      }
+    }
 }

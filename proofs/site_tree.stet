@@ -1,0 +1,33 @@
+// Lemmas on what a search of the forest finds.
+
+part of dcs
+
+proof fn search_finds_only_listed(nodes: [Node], query: Bounds, position: Size) {
+  require are_nested(nodes)
+
+  decreases nodes.size
+
+  claim if found_in(nodes, query).has(position) { lists(nodes, position) }
+
+  node = nodes.last() else return
+  search_finds_only_listed(nodes[..nodes.size - 1], query, position)
+  search_finds_only_listed(nodes[..node.start], query, position)
+}
+
+proof fn search_misses_none(nodes: [Node], query: Bounds, position: Size, bounds: Bounds) {
+  require are_nested(nodes)
+
+  decreases nodes.size
+
+  claim if holds(nodes, position, bounds) and bounds.meets(query) {
+    found_in(nodes, query).has(position)
+  }
+
+  node = nodes.last() else return
+  search_misses_none(nodes[..nodes.size - 1], query, position, bounds)
+  search_misses_none(nodes[..node.start], query, position, bounds)
+}
+
+proof fn neighbors_have_boxes_that_meet(a: Site, b: Site) {
+  claim if are_neighbors(a, b) { b.bounds().meets(a.bounds()) }
+}
