@@ -37,10 +37,41 @@ pub fn Directory.repair(edit self) -> Repair {
 
   old_codes = copy @codes
   var standings = List.filled(@codes.size, Standing.due)
-  while @make_pass(edit standings) {}
+  spec before = self
+  spec var passes: Size = 0
+  loop {
+    invariant @has_channels_of(before)
+    invariant @are_true(standings) and passes + unsettled_count(standings) <= @codes.size
+    invariant @codes == before.codes_after_passes(passes)
+    decreases unsettled_count(standings)
+
+    proof turns_are_followed(before, self, @codes, @codes.size)
+    if not @make_pass(edit standings) { break }
+    spec passes += 1
+  }
+
+  prove every pair: Pair {
+    if @flags(pair) {
+      before.flags(pair)
+        and @codes[pair.first] == before.codes[pair.first]
+        and @codes[pair.second] == before.codes[pair.second]
+    }
+  } by {
+    passes_leave_flagged_pairs_alone(before, passes, pair.first, pair.second)
+  }
+
+  prove every position in 0..@codes.size {
+    @clashes_with_earlier(@codes, position)
+      == any first in 0..position { @flags(Pair { first, second: position }) }
+  } by {
+    clashing_is_being_flagged(self, position)
+  }
 
   var stuck = List<Size>()
   for position, standing in standings {
+    invariant is_rising(stuck) and every done in stuck { done < position }
+    invariant every done in 0..position { stuck.has(done) == (standings[done] is :stuck) }
+
     if standing is :stuck { stuck.push(position) }
   }
 
@@ -54,18 +85,58 @@ type Standing = due | settled | stuck
 // Says whether any code changed. There can be a pass for every change, so it skips the channels
 // whose turns are known to change nothing.
 fn Directory.make_pass(edit self, edit standings: List<Standing>) -> Bool {
+  proved require @are_true(standings)
+
+  claim @has_channels_of(old self) and @are_true(standings)
+  claim @codes == (old self).codes_after_turns(old @codes, @codes.size)
+  claim if result {
+    unsettled_count(standings) < unsettled_count(old standings)
+  } else {
+    @codes == old @codes and not standings.has(:due)
+  }
+
+  spec before = self
   var has_changed = false, next = 0
-  while standings[next..].find(:due) is some(skipped) {
-    position = next + skipped
+  loop {
+    invariant @has_channels_of(before) and @are_true(standings) and 0 <= next <= @codes.size
+    invariant @codes == before.codes_after_turns(before.codes, next)
+    invariant unsettled_count(standings) <= unsettled_count(old standings)
+    invariant if has_changed {
+      unsettled_count(standings) < unsettled_count(old standings)
+    } else {
+      @codes == before.codes and every done in 0..next { standings[done] is not :due }
+    }
+
+    decreases @codes.size - next
+
+    position = next + (standings[next..].find(:due) else standings.size - next)
+    proof skipped_turns_change_nothing(before, self, standings, next, position)
+    if position == standings.size { return has_changed }
+
+    proof turn_is_followed(before, self, @codes, position)
     if @take_turn(position, edit standings) { has_changed = true }
     next = position + 1
   }
-
-  has_changed
 }
 
 // Says whether the channel was recoded.
 fn Directory.take_turn(edit self, position: Size, edit standings: List<Standing>) -> Bool {
+  proved require @are_true(standings) and position < standings.size and standings[position] is :due
+
+  claim @has_channels_of(old self) and @are_true(standings)
+  claim @codes == (old self).codes_after_turn(old @codes, position)
+  claim unsettled_count(standings) <= unsettled_count(old standings)
+  claim if result {
+    unsettled_count(standings) < unsettled_count(old standings)
+  } else {
+    @codes == old @codes
+      and standings[position] is not :due
+      and every other in 0..position { standings[other] == (old standings)[other] }
+  }
+
+  spec before = self
+  spec old_standings = standings
+  proof lowest_suitable_is_lowest(self, @codes, position)
   if not @is_flagged_with_earlier(position) {
     standings[position] = :settled
     return false
@@ -80,17 +151,43 @@ fn Directory.take_turn(edit self, position: Size, edit standings: List<Standing>
   standings[position] = :settled
   @reconsider_near(position, edit standings)
   if @partners.get(position) is some(partner) { @reconsider_near(partner, edit standings) }
+
+  prove every other in 0..standings.size { @is_true(other, standings[other]) } by {
+    standing_stays_true(before, self, position, new_code, other, standings[other])
+  }
+
   true
 }
 
 // A change of code can clear a neighbor's clash, or free a code for that neighbor and its partner.
 fn Directory.reconsider_near(self, changed: Size, edit standings: List<Standing>) {
+  proved require standings.size == @codes.size
+
+  claim are_reconsidered(standings, old standings)
+  claim every position, standing in standings {
+    if @is_near(changed, position) { standing is not :stuck }
+  }
+
   site = @index.site_of(changed) else {
-    for position in 0..standings.size { reconsider(edit standings, position) }
+    for position in 0..standings.size {
+      invariant are_reconsidered(standings, old standings)
+      invariant every done in 0..position { standings[done] is not :stuck }
+
+      reconsider(edit standings, position)
+    }
+
     return
   }
 
   for position in @index.candidates(site, @codes.size) {
+    invariant are_reconsidered(standings, old standings)
+    invariant every other in _rest.remaining() { other < @codes.size }
+    invariant every other in 0..@codes.size {
+      if are_neighbors(site, @site(other)) and not _rest.remaining().has(other) {
+        standings[other] is not :stuck and standings[@partner(other) else other] is not :stuck
+      }
+    }
+
     if not @index.is_neighbor(position, site) { continue }
     reconsider(edit standings, position)
     if @partners.get(position) is some(partner) { reconsider(edit standings, partner) }
@@ -98,6 +195,10 @@ fn Directory.reconsider_near(self, changed: Size, edit standings: List<Standing>
 }
 
 fn reconsider(edit standings: List<Standing>, position: Size) {
+  require position < standings.size
+
+  claim are_reconsidered(standings, old standings) and standings[position] is not :stuck
+
   if standings[position] is :stuck { standings[position] = :due }
 }
 
@@ -130,6 +231,34 @@ fn Directory.is_flagged_with_earlier(self, position: Size) -> Bool {
   )
 }
 
+// A repair leaves no stuck channel with a free code, and from there no pass changes anything.
+pub proof fn a_second_repair_changes_nothing(repaired: Directory, passes: Size) {
+  require every position in 0..repaired.codes.size {
+    every code: Code {
+      not repaired.is_suitable(repaired.codes, position, code)
+        or not any first in 0..position { repaired.flags(Pair { first, second: position }) }
+    }
+  }
+
+  claim repaired.codes_after_passes(passes) == repaired.codes
+
+  if passes == 0 { return }
+  a_second_repair_changes_nothing(repaired, passes - 1)
+
+  standings = range_list(0, repaired.codes.size)
+    .map(position => if repaired.clashes_with_earlier(repaired.codes, position) {
+      Standing.stuck
+    } else {
+      Standing.settled
+    })
+
+  prove every position, standing in standings { repaired.is_true(position, standing) } by {
+    clashing_is_being_flagged(repaired, position)
+  }
+
+  skipped_turns_change_nothing(repaired, repaired, standings, 0, repaired.codes.size)
+}
+
 // Returns the codes that a repair has reached after this many passes.
 pub spec fn Directory.codes_after_passes(self, passes: Size) -> [Code] {
   claim result.size == @codes.size
@@ -147,9 +276,18 @@ pub spec fn Directory.codes_after_turns(self, start: [Code], turns: Size) -> [Co
 
   claim result.size == @codes.size
 
-  if turns == 0 { return start }
-  position = turns - 1
-  codes = @codes_after_turns(start, position)
+  if turns == 0 {
+    start
+  } else {
+    @codes_after_turn(@codes_after_turns(start, turns - 1), turns - 1)
+  }
+}
+
+pub spec fn Directory.codes_after_turn(self, codes: [Code], position: Size) -> [Code] {
+  require position < codes.size == @codes.size
+
+  claim result.size == @codes.size
+
   if @clashes_with_earlier(codes, position) and @lowest_suitable(codes, position) is some(code) {
     @recoded(codes, position, code)
   } else {

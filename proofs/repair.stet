@@ -18,28 +18,231 @@ proof fn lowest_suitable_is_lowest(directory: Directory, codes: [Code], position
   codes_are_in_order()
 }
 
-// What the directory says in a channel's turn is what `codes_after_turns` works out.
-proof fn turn_is_followed(before: Directory, now: Directory, position: Size) {
-  require position < now.codes.size == before.codes.size
-  require now.has_sites_of(before) and now.has_links_of(before)
+// Says whether the two directories differ in nothing but their codes.
+spec fn Directory.has_channels_of(self, other: Directory) -> Bool {
+  @codes.size == other.codes.size and @has_sites_of(other) and @has_links_of(other)
+}
 
-  claim now.clashes_with_earlier(now.codes, position)
-    == before.clashes_with_earlier(now.codes, position)
-  claim if before.lowest_suitable(now.codes, position) is some(lowest) {
-    now.is_suitable(now.codes, position, lowest) and every code: Code {
-      if now.is_suitable(now.codes, position, code) {
-        lowest == code or lowest.number < code.number
-      }
+spec fn Directory.are_true(self, standings: [Standing]) -> Bool {
+  standings.size == @codes.size
+    and every position, standing in standings { @is_true(position, standing) }
+}
+
+spec fn Directory.is_true(self, position: Size, standing: Standing) -> Bool {
+  require position < @codes.size
+
+  match standing {
+    :due => true
+    :settled => not @clashes_with_earlier(@codes, position)
+    :stuck => @clashes_with_earlier(@codes, position)
+      and every code: Code { not @is_suitable(@codes, position, code) }
+  }
+}
+
+// Each change settles a channel for good, which is why a repair ends.
+spec fn unsettled_count(standings: [Standing]) -> Int {
+  standings.count(standing => standing is not :settled)
+}
+
+// Says whether the only difference is that some stuck channels are now due.
+spec fn are_reconsidered(now: [Standing], before: [Standing]) -> Bool {
+  now.size == before.size
+    and unsettled_count(now) == unsettled_count(before)
+    and every position, standing in now {
+      standing == before[position] or (standing is :due and before[position] is :stuck)
     }
-  } else {
-    every code: Code { not now.is_suitable(now.codes, position, code) }
+}
+
+// Says whether the changed channel's site is a neighbor of this channel's, or of its partner's.
+spec fn Directory.is_near(self, changed: Size, position: Size) -> Bool {
+  are_neighbors(@site(changed), @site(position))
+    or are_neighbors(@site(changed), @site(@partner(position) else position))
+}
+
+// What a directory says of some codes doesn't depend on the codes that it has.
+proof fn rules_agree(before: Directory, now: Directory, codes: [Code], position: Size) {
+  require now.has_channels_of(before) and position < codes.size == before.codes.size
+
+  claim now.clashes_with_earlier(codes, position) == before.clashes_with_earlier(codes, position)
+  claim every code: Code {
+    now.is_suitable(codes, position, code) == before.is_suitable(codes, position, code)
+  }
+}
+
+proof fn turn_is_followed(before: Directory, now: Directory, codes: [Code], position: Size) {
+  require now.has_channels_of(before) and position < codes.size == before.codes.size
+
+  claim now.codes_after_turn(codes, position) == before.codes_after_turn(codes, position)
+
+  rules_agree(before, now, codes, position)
+  lowest_suitable_is_lowest(before, codes, position)
+  lowest_suitable_is_lowest(now, codes, position)
+  prove now.lowest_suitable(codes, position) == before.lowest_suitable(codes, position)
+}
+
+proof fn turns_are_followed(before: Directory, now: Directory, start: [Code], turns: Size) {
+  require now.has_channels_of(before) and turns <= start.size == before.codes.size
+
+  claim now.codes_after_turns(start, turns) == before.codes_after_turns(start, turns)
+
+  if turns == 0 { return }
+  turns_are_followed(before, now, start, turns - 1)
+  turn_is_followed(before, now, before.codes_after_turns(start, turns - 1), turns - 1)
+}
+
+proof fn skipped_turns_change_nothing(
+  before: Directory,
+  now: Directory,
+  standings: [Standing],
+  start: Size,
+  end: Size,
+) {
+  require now.has_channels_of(before) and now.are_true(standings) and start <= end <= standings.size
+  require now.codes == before.codes_after_turns(before.codes, start)
+  require every skipped in start..end { standings[skipped] is not :due }
+
+  claim now.codes == before.codes_after_turns(before.codes, end)
+
+  if end == start { return }
+  skipped_turns_change_nothing(before, now, standings, start, end - 1)
+  turn_is_followed(before, now, now.codes, end - 1)
+  lowest_suitable_is_lowest(now, now.codes, end - 1)
+  prove now.is_true(end - 1, standings[end - 1])
+  prove now.codes_after_turn(now.codes, end - 1) == now.codes
+}
+
+// After a channel takes a free code, it's settled, and so is any other that was. One that was stuck
+// still is, unless the change was near it.
+proof fn standing_stays_true(
+  before: Directory,
+  now: Directory,
+  changed: Size,
+  code: Code,
+  position: Size,
+  standing: Standing,
+) {
+  require now.has_channels_of(before) and changed < now.codes.size and position < now.codes.size
+  require before.is_suitable(before.codes, changed, code)
+  require now.codes == before.recoded(before.codes, changed, code)
+  require before.is_true(position, standing) or (position == changed and standing is :settled)
+  require if standing is :stuck {
+    not now.is_near(changed, position)
+      and not now.is_near(now.partner(changed) else changed, position)
   }
 
-  prove every code: Code {
-    now.is_suitable(now.codes, position, code) == before.is_suitable(now.codes, position, code)
+  claim now.is_true(position, standing)
+
+  rules_agree(before, now, now.codes, position)
+  if standing is :settled {
+    prove every other in 0..position { not before.would_clash(now.codes, position, other) } by {
+      free_code_leaves_clashes_alone(before, before.codes, changed, code, position, other)
+    }
+
+    prove not before.clashes_with_earlier(now.codes, position)
+  } else if standing is :stuck {
+    partner = before.partner(position) else position
+    prove every other in 0..now.codes.size {
+      if now.codes[other] != before.codes[other] {
+        not are_neighbors(before.site(position), before.site(other))
+          and not are_neighbors(before.site(partner), before.site(other))
+      }
+    } by {
+      being_neighbors_is_symmetric(before.site(position), before.site(other))
+      being_neighbors_is_symmetric(before.site(partner), before.site(other))
+    }
+
+    far_changes_have_no_bearing(before, before.codes, now.codes, position)
+  }
+}
+
+proof fn far_changes_have_no_bearing(
+  directory: Directory,
+  codes: [Code],
+  after: [Code],
+  position: Size,
+) {
+  require position < codes.size == directory.codes.size and after.size == codes.size
+  require every other in 0..codes.size {
+    if after[other] != codes[other] {
+      not are_neighbors(directory.site(position), directory.site(other))
+        and not are_neighbors(
+          directory.site(directory.partner(position) else position),
+          directory.site(other),
+        )
+    }
   }
 
-  lowest_suitable_is_lowest(before, now.codes, position)
+  claim directory.clashes_with_earlier(after, position)
+    == directory.clashes_with_earlier(codes, position)
+  claim every code: Code {
+    directory.is_suitable(after, position, code) == directory.is_suitable(codes, position, code)
+  }
+
+  prove are_neighbors(directory.site(position), directory.site(position))
+  prove after[position] == codes[position]
+}
+
+proof fn clashing_is_being_flagged(directory: Directory, position: Size) {
+  require position < directory.codes.size
+
+  claim directory.clashes_with_earlier(directory.codes, position)
+    == any first in 0..position { directory.flags(Pair { first, second: position }) }
+
+  prove every first in 0..position {
+    directory.would_clash(directory.codes, position, first)
+      == directory.flags(Pair { first, second: position })
+  } by {
+    being_neighbors_is_symmetric(directory.site(first), directory.site(position))
+  }
+}
+
+// Two channels that clash after some passes have the codes that they began with.
+proof fn passes_leave_flagged_pairs_alone(
+  directory: Directory,
+  passes: Size,
+  one: Size,
+  other: Size,
+) {
+  spec after = directory.codes_after_passes(passes)
+
+  claim if directory.would_clash(after, one, other) {
+    after[one] == directory.codes[one] and after[other] == directory.codes[other]
+  }
+
+  if passes == 0 { return }
+  passes_leave_flagged_pairs_alone(directory, passes - 1, one, other)
+  turns_leave_flagged_pairs_alone(
+    directory,
+    directory.codes_after_passes(passes - 1),
+    after.size,
+    one,
+    other,
+  )
+}
+
+proof fn turns_leave_flagged_pairs_alone(
+  directory: Directory,
+  start: [Code],
+  turns: Size,
+  one: Size,
+  other: Size,
+) {
+  require turns <= start.size == directory.codes.size
+
+  spec after = directory.codes_after_turns(start, turns)
+
+  claim if directory.would_clash(after, one, other) {
+    after[one] == start[one] and after[other] == start[other]
+  }
+
+  if turns == 0 { return }
+  position = turns - 1
+  codes = directory.codes_after_turns(start, position)
+  turns_leave_flagged_pairs_alone(directory, start, position, one, other)
+  lowest_suitable_is_lowest(directory, codes, position)
+  if directory.lowest_suitable(codes, position) is some(code) {
+    free_code_leaves_clashes_alone(directory, codes, position, code, one, other)
+  }
 }
 
 // Two channels that clash after a free code is taken weren't recoded, since those are left clear.
