@@ -306,7 +306,6 @@ fn Directory.taken_anywhere(self, ignored: Size?) -> CodeSet {
 
   partner = if ignored is some(position) { @partners.get(position) } else { none }
   var taken = CodeSet()
-  proof codes_are_in_order()
   for at, code in Code.all {
     invariant every other: Code {
       taken.has(other) == (Int(other) < at and not @is_free(other, none, ignored))

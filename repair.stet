@@ -40,7 +40,6 @@ pub fn Directory.repair(edit self) -> Repair {
   spec before = self
   spec var passes: Size = 0
   loop {
-    invariant @has_channels_of(before)
     invariant @are_true(standings) and passes + unsettled_count(standings) <= @codes.size
     invariant @codes == before.codes_after_passes(passes)
     decreases unsettled_count(standings)
@@ -98,7 +97,7 @@ fn Directory.make_pass(edit self, edit standings: List<Standing>) -> Bool {
   spec before = self
   var has_changed = false, next = 0
   loop {
-    invariant @has_channels_of(before) and @are_true(standings) and 0 <= next <= @codes.size
+    // The codes are those that every channel's turn so far would give, skipped or not.
     invariant @codes == before.codes_after_turns(before.codes, next)
     invariant unsettled_count(standings) <= unsettled_count(old standings)
     invariant if has_changed {
@@ -252,9 +251,7 @@ pub proof fn a_second_repair_changes_nothing(repaired: Directory, passes: Size) 
       Standing.settled
     })
 
-  prove every position, standing in standings { repaired.is_true(position, standing) } by {
-    clashing_is_being_flagged(repaired, position)
-  }
+  prove every position, standing in standings { repaired.is_true(position, standing) }
 
   skipped_turns_change_nothing(repaired, repaired, standings, 0, repaired.codes.size)
 }

@@ -51,9 +51,7 @@ fn SiteIndex.file_waiting(edit self) {
   var positions = @forest.take_small_trees()
   spec taken = positions
   for position in @filed_end..@sites.size {
-    invariant every other in positions { other < @sites.size }
     invariant every other in taken { positions.has(other) }
-    invariant every other in @siteless { other < @sites.size }
     invariant every other in old @siteless { @siteless.has(other) }
     invariant every other in @filed_end..position {
       if @sites[other] is none { @siteless.has(other) } else { positions.has(other) }
@@ -114,7 +112,6 @@ fn SiteIndex.candidates(self, site: Site, channel_count: Size) -> Candidates {
     }
   } by {
     if @sites[position] is some(other) {
-      neighbors_have_boxes_that_meet(site, other)
       search_misses_none(@forest.nodes, site.bounds(), position, other.bounds())
     }
   }
@@ -152,7 +149,6 @@ Candidates is Iterator {
     }
 
     while @listed.is_empty() and @nodes.last() is some(node) {
-      invariant are_nested(@nodes) and @remaining() == (old self).remaining()
       decreases @nodes.size
 
       if node.bounds.meets(@bounds) {

@@ -52,12 +52,9 @@ fn Forest.tree_size(self, end: Size) -> Int {
 fn Forest.add_tree(edit self, take entries: List<Entry>) {
   claim @has_added(old self, old entries)
 
-  spec before = self
   arrange(edit entries)
   var done = 0
   while done < entries.size {
-    invariant 0 <= done <= entries.size and @has_added(before, entries[..done])
-
     end = min(done + leaf_size, entries.size)
     @add_leaf(entries[done..end])
     @join_equal_trees()
@@ -86,9 +83,7 @@ fn Forest.join_equal_trees(edit self) {
 
   claim @has_added(old self, [])
 
-  spec before = self
   loop {
-    invariant not @nodes.is_empty() and @has_added(before, [])
     decreases @nodes[@nodes.size - 1].start
 
     right = @nodes[@nodes.size - 1]

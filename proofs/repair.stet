@@ -75,9 +75,6 @@ proof fn turn_is_followed(before: Directory, now: Directory, codes: [Code], posi
   claim now.codes_after_turn(codes, position) == before.codes_after_turn(codes, position)
 
   rules_agree(before, now, codes, position)
-  lowest_suitable_is_lowest(before, codes, position)
-  lowest_suitable_is_lowest(now, codes, position)
-  prove now.lowest_suitable(codes, position) == before.lowest_suitable(codes, position)
 }
 
 proof fn turns_are_followed(before: Directory, now: Directory, start: [Code], turns: Size) {
@@ -106,9 +103,6 @@ proof fn skipped_turns_change_nothing(
   if end == start { return }
   skipped_turns_change_nothing(before, now, standings, start, end - 1)
   turn_is_followed(before, now, now.codes, end - 1)
-  lowest_suitable_is_lowest(now, now.codes, end - 1)
-  prove now.is_true(end - 1, standings[end - 1])
-  prove now.codes_after_turn(now.codes, end - 1) == now.codes
 }
 
 // After a channel takes a free code, it's settled, and so is any other that was. One that was stuck
@@ -137,8 +131,6 @@ proof fn standing_stays_true(
     prove every other in 0..position { not before.would_clash(now.codes, position, other) } by {
       free_code_leaves_clashes_alone(before, before.codes, changed, code, position, other)
     }
-
-    prove not before.clashes_with_earlier(now.codes, position)
   } else if standing is :stuck {
     partner = before.partner(position) else position
     prove every other in 0..now.codes.size {
@@ -178,7 +170,6 @@ proof fn far_changes_have_no_bearing(
     directory.is_suitable(after, position, code) == directory.is_suitable(codes, position, code)
   }
 
-  prove are_neighbors(directory.site(position), directory.site(position))
   prove after[position] == codes[position]
 }
 
@@ -187,13 +178,6 @@ proof fn clashing_is_being_flagged(directory: Directory, position: Size) {
 
   claim directory.clashes_with_earlier(directory.codes, position)
     == any first in 0..position { directory.flags(Pair { first, second: position }) }
-
-  prove every first in 0..position {
-    directory.would_clash(directory.codes, position, first)
-      == directory.flags(Pair { first, second: position })
-  } by {
-    being_neighbors_is_symmetric(directory.site(first), directory.site(position))
-  }
 }
 
 // Two channels that clash after some passes have the codes that they began with.
@@ -239,7 +223,6 @@ proof fn turns_leave_flagged_pairs_alone(
   position = turns - 1
   codes = directory.codes_after_turns(start, position)
   turns_leave_flagged_pairs_alone(directory, start, position, one, other)
-  lowest_suitable_is_lowest(directory, codes, position)
   if directory.lowest_suitable(codes, position) is some(code) {
     free_code_leaves_clashes_alone(directory, codes, position, code, one, other)
   }
@@ -264,5 +247,4 @@ proof fn free_code_leaves_clashes_alone(
   }
 
   being_neighbors_is_symmetric(directory.site(one), directory.site(other))
-  prove directory.would_clash(after, one, other) == directory.would_clash(after, other, one)
 }

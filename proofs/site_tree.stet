@@ -27,7 +27,3 @@ proof fn search_misses_none(nodes: [Node], query: Bounds, position: Size, bounds
   search_misses_none(nodes[..nodes.size - 1], query, position, bounds)
   search_misses_none(nodes[..node.start], query, position, bounds)
 }
-
-proof fn neighbors_have_boxes_that_meet(a: Site, b: Site) {
-  claim if are_neighbors(a, b) { b.bounds().meets(a.bounds()) }
-}
