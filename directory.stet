@@ -272,8 +272,7 @@ fn Directory.taken_near(self, site: Site, ignored: Size?) -> CodeSet {
   claim every code: Code { result.has(code) != @is_free(code, site, ignored) }
 
   var taken = CodeSet()
-  candidates = @index.candidates(site, @codes.size)
-  for position in candidates {
+  for position in @index.candidates(site, @codes.size) {
     invariant every code: Code {
       if taken.has(code) { not @is_free(code, site, ignored) }
     }
@@ -326,7 +325,7 @@ fn Directory.is_used_by_another(self, code: Code, ignored: Size?, partner: Size?
 }
 
 // Returns each pair of neighbors whose alias sets share a code, in order of `first` and then
-// `second`.
+// `second`. Partners aren't each other's neighbors.
 pub fn Directory.flagged_pairs(self) -> List<Pair> {
   claim every pair in result { @flags(pair) }
   claim every pair: Pair {

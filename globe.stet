@@ -44,8 +44,8 @@ fn Point.is_within(self, arc: Arc, other: Point) -> Bool {
 }
 
 // Returns the points' largest difference along one axis, in centimeters. That's never more than
-// their distance, so it can rule a point out quickly.
-fn Point.axis_distance(self, other: Point) -> Int {
+// their distance, which is why a box around each reach can rule a site out.
+spec fn Point.axis_distance(self, other: Point) -> Int {
   max((@x - other.x).abs(), max((@y - other.y).abs(), (@z - other.z).abs()))
 }
 

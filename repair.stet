@@ -134,7 +134,6 @@ fn Directory.take_turn(edit self, position: Size, edit standings: List<Standing>
   }
 
   spec before = self
-  spec old_standings = standings
   proof lowest_suitable_is_lowest(self, @codes, position)
   if not @is_flagged_with_earlier(position) {
     standings[position] = :settled

@@ -5,7 +5,7 @@
 
 part of dcs
 
-// That's a matter of speed, and not of answers.
+// How many sites are in a leaf. That's a matter of speed, and not of answers.
 const leaf_size = 16
 
 // The trees are one after another, largest first, and each node comes just after those below it.
