@@ -18,6 +18,7 @@ None.
 12. Two linked channels always have the same code. Each is the other's only partner, for good.
 13. A link is refused without a crash, and nothing changes, for the first of these that applies: a position doesn't exist, the two are the same, either has a partner, or their codes differ, even if they're aliases. Linking changes no code, and no flag but the partners' own, which it removes.
 14. A directory with no links gives the answers that it would if there were no linking, about as fast.
+15. Where each of 100,000 channels has few neighbors, flagging and repair each take a few seconds at most, whatever the reaches and frequencies. A few very wide channels among many narrow ones are allowed to be slower.
 
 ## Other rules
 - The codes are the usual 104 from 023 to 754, and their words are Golay (23, 12) words with the generator 0xC75, so 023 is 0x763813.

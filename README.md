@@ -93,7 +93,9 @@ A call that takes a site also takes `none`, for a channel with no site. One that
 
 Use `Code.parse` for a code from a file or a person, and don't read it as a decimal number first. `Code.from_number(25)` is the code 031, and not 025.
 
-With 100,000 channels on 1,000 frequencies across a continent, each 12.5 kHz wide and reaching 50 km, flagging and repair take 0.1 to 0.2 s each (bench/main.stet). The time grows with how many channels are near one another in both place and frequency. If every one has the largest width and reach, flagging takes 5 s and repair 2 s, and if all their bands overlap too, about 30 s and 7 s.
+With 100,000 channels on 1,000 frequencies across a continent, each 12.5 kHz wide and reaching 50 km, flagging and repair take 0.1 to 0.3 s each (bench/main.stet), and adding them all takes about 0.2 s. The time grows with how many neighbors the channels have, so 100,000 short-range ones on one frequency are as quick. If every one has the largest width and reach, flagging takes 5 to 8 s and repair 2 s, and if all their bands overlap too, 30 to 40 s and 6 s.
+
+A million channels across that continent take about 5 s a call with random codes. **If they all have one code, a repair takes one to two minutes,** since each change takes time in proportion to how many channels have its old and new codes.
 
 With no sites, listing the pairs of 10,000 random channels takes about 5 ms. But about one pair in 52 clashes, so 100,000 random channels have 96 million, which take 0.4 s and 1.5 GB. If they all use one code, just 20,000 channels take 3.2 GB. At those sizes, call `clashing_with` for one channel at a time.
 
@@ -103,13 +105,13 @@ With no sites, listing the pairs of 10,000 random channels takes about 5 ms. But
 - A rotation moves each bit to the right place, and never sets a bit above bit 22. `invert` flips all 23 bits.
 - A site is refused exactly when a number is out of range, for the first such number. Otherwise it keeps all five, and a channel's site reads back as it was added.
 - Being neighbors is the same in both orders, and sites whose bands are apart or only touch are never neighbors.
-- Two channels are flagged exactly when they're neighbors and their alias sets share a code, which is exactly when one aliases the other. Partners never are. That holds after any recoding too. Each pair is listed once, in order. `clashing_with` and `clashing_at` find just the channels that would be flagged, in rising order.
+- Two channels are flagged exactly when they're neighbors and their alias sets share a code, which is exactly when one aliases the other. That holds after any recoding too, and partners are never flagged with each other. Each pair is listed once, in order. `clashing_with` and `clashing_at` find just the channels that would be flagged, in rising order.
 - A code is free for a channel exactly when recoding to it would leave that channel, and any partner, flagged with none, so taking one never makes a new flagged pair. It's free for a proposed channel exactly when that would be flagged with none.
 - Two linked channels always have the same code, and each is the other's only partner. Only `link` makes a link, and no call undoes one.
 - Linking removes the partners' own flag, and changes no other flag, and no code or site. It's refused exactly when a position doesn't exist, the two are the same, either has a partner, or their codes differ. The refusal names the first of those that applies, and nothing changes.
 - Recoding changes that channel's code and its partner's, and no other code or site. A position is refused exactly when it doesn't exist, and then nothing changes.
-- A repair treats each channel as described above, linked or not, and changes no site. It returns just the changes that it made, and the stuck channels, both in rising order.
-- A repair never makes a new flagged pair, and a channel that it recodes ends up flagged with none. Afterward, a channel is stuck exactly when it's flagged with an earlier one, and no stuck channel has a free code.
+- A repair ends with the codes that the passes described above give, with links or without, and changes no site or link. It returns just the changes that it made, and the stuck channels, both in rising order.
+- A repair never makes a new flagged pair, and a channel that it recodes ends up flagged with none. Afterward, a channel is stuck exactly when it's flagged with an earlier one, and no stuck channel has a free code. So a second repair changes nothing.
 - `from_number` returns a code for its own number and for no other Int, and `decode` for its own word and no other.
 - `parse` returns a code exactly when the text is all octal digits, and they spell its number. There may be any number of leading zeros.
 - A set has a code exactly when that code's bit is set in its mask. `from_mask` refuses just the masks that have any of bits 104 to 127, and keeps every other one as it is, so any set reads back from its mask.
@@ -122,8 +124,9 @@ These rules rest on two things that are only tested: that the codes and their wo
 - That the list has the 104 codes that the tests spell out, and that each has the right Golay word and prints as its three digits. These are tried on all 104 codes.
 - That two sites are neighbors just when the rule says so. Distances are compared with the haversine formula on over 15,000 pairs of places, including the poles and the date line, at sums of reaches as close as 5 cm to the limit. Whole directories are compared with a plain model (plain.tests).
 - That 100,000 channels with sites are flagged and repaired in seconds (test/continent.stet), and that 50,000 linked repeaters are repaired in seconds (test/repeaters.stet).
+- That 100,000 channels with few neighbors are as quick at short range (test/short_range.stet) and in ten drawn mixes of reach and width (test/sparse.stet), and that a repair which needs 50,000 passes takes seconds at most (test/chain.stet).
 - How a set is printed, which is tried on a set of each size and on generated sets.
-- That a directory of a million channels works, and that its lookups stay fast (test/large.stet). The times above are only measured.
+- That a directory of a million channels with no sites can be built, and that its lookups stay fast (test/large.stet). The times above are only measured.
 
 The list of codes hasn't been compared with a copy of the standard, and nor have their words.
 

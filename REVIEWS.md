@@ -1,5 +1,7 @@
 # Reviews
 
+The owner has since settled items 1 to 10 below. README.md and NOTES.md say what holds today.
+
 ## 2027-01-07, at 4c4aeaf: no bug found
 
 **Tried,** from a program that adds the package, against a separate model in Python. All 347,935 answers matched.
