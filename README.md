@@ -122,7 +122,7 @@ These rules rest on two things that are only tested: that the codes and their wo
 
 ## What's only tested
 - That the list has the 104 codes that the tests spell out, and that each has the right Golay word and prints as its three digits. These are tried on all 104 codes.
-- That two sites are neighbors just when the rule says so. Distances are compared with the haversine formula on over 15,000 pairs of places, including the poles and the date line, at sums of reaches as close as 5 cm to the limit. Whole directories are compared with a plain model (plain.tests).
+- That two sites are neighbors just when the rule says so. Distances are compared with the haversine formula on over 15,000 pairs of places, including the poles and the date line, at sums of reaches as close as 5 cm to the limit. Whole directories are compared with a plain model (tests/plain.tests).
 - That 100,000 channels with sites are flagged and repaired in seconds (test/continent.stet), and that 50,000 linked repeaters are repaired in seconds (test/repeaters.stet).
 - That 100,000 channels with few neighbors are as quick at short range (test/short_range.stet) and in ten drawn mixes of reach and width (test/sparse.stet), and that a repair which needs 50,000 passes takes seconds at most (test/chain.stet).
 - How a set is printed, which is tried on a set of each size and on generated sets.

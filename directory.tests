@@ -1,4 +1,5 @@
-import ./plain { share_an_alias }
+import ./tests/helpers { CrowdedCode, pairs_of, without_sites }
+import ./tests/plain { share_an_alias }
 
 test "a directory finds the channels that a code would clash with" {
   var directory = Directory.of([:d023, :d025, :d047])
@@ -19,43 +20,26 @@ test "a lookup agrees with a search of the whole directory" (codes: List<Code>) 
   }
 }
 
-fn flagged(codes: [Code]) -> List<(Size, Size)> {
-  Directory.of(codes).flagged_pairs().map(pair => (pair.first, pair.second))
-}
-
-test flagged {
-  []                                  => []
-  [:d023]                             => []
-  [:d023, :d025]                      => []
-  [:d023, :d023]                      => [(0, 1)]
-  [:d047, :d025, :d023]               => [(0, 2)]
-  [:d023, :d244, :d047, :d025, :d023] => [(0, 2), (0, 4), (1, 3), (2, 4)]
-}
-
-fn plain_pairs(codes: [Code]) -> List<(Size, Size)> {
-  var pairs = List<(Size, Size)>()
-  for first in 0..codes.size {
-    for second in first + 1..codes.size {
-      if share_an_alias(codes[first], codes[second]) { pairs.push((first, second)) }
-    }
-  }
-
-  pairs
+test "channels with no sites are flagged when their codes clash" {
+  expect pairs_of(Directory.of([])).is_empty()
+  expect pairs_of(Directory.of([:d023])).is_empty()
+  expect pairs_of(Directory.of([:d023, :d025])).is_empty()
+  expect pairs_of(Directory.of([:d023, :d023])) == [(0, 1)]
+  expect pairs_of(Directory.of([:d047, :d025, :d023])) == [(0, 2)]
+  expect pairs_of(Directory.of([:d023, :d244, :d047, :d025, :d023]))
+    == [(0, 2), (0, 4), (1, 3), (2, 4)]
 }
 
 test "the flagged pairs are those found by trying every pair" (codes: List<Code>) {
-  expect flagged(codes) == plain_pairs(codes)
+  expect pairs_of(Directory.of(codes)) == plain.flagged_pairs(without_sites(codes))
 }
 
-// With so few codes, most directories have several channels that all clash.
-type CrowdedCode = Code where it is :d023 | :d047 | :d025 | :d244 | :d754
-
 test "the same holds in a crowded directory" (codes: List<CrowdedCode>) {
-  expect flagged(codes) == plain_pairs(codes)
+  expect pairs_of(Directory.of(codes)) == plain.flagged_pairs(without_sites(codes))
 }
 
 test "with every code used twice, each of the 52 groups has six pairs" {
   codes = Code.all.reversed() + Code.all
-  expect flagged(codes).size == 52 * 6
-  expect flagged(codes) == plain_pairs(codes)
+  expect pairs_of(Directory.of(codes)).size == 52 * 6
+  expect pairs_of(Directory.of(codes)) == plain.flagged_pairs(without_sites(codes))
 }

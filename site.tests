@@ -1,5 +1,6 @@
 import random
-import ./plain { distance, usual_site }
+import ./tests/helpers { usual_site }
+import ./tests/plain { distance }
 
 fn site_from(numbers: [Int]) -> Site {
   Site(numbers[0], numbers[1], numbers[2], numbers[3], numbers[4])

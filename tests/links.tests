@@ -1,12 +1,8 @@
 // Directories with linked channels, from outside the package.
-import dcs { Change, Code, Directory, LinkError, NoSuchChannel, Repair, Site }
+import dcs { Code, Directory, LinkError, NoSuchChannel, Repair, Site }
 import random
-import ../plain { Channel, directory_of, pairs_of, usual_site }
-
-// The channel is at the usual place, and its frequency is in kilohertz.
-fn on(kilohertz: Int, code: Code) -> Channel {
-  Channel { code, site: usual_site(frequency: kilohertz * 1000) }
-}
+import ./helpers { change, directory_of, low_codes, on, pairs_of, usual_site, without_sites }
+import ./plain { Channel }
 
 fn three_channels() -> Directory {
   directory_of([on(146_940, :d023), on(146_940, :d047), on(146_340, :d047)])
@@ -87,10 +83,6 @@ test "partners are never flagged with each other, whatever their sites and their
   expect pairs_of(directory).is_empty()
 }
 
-fn change(position: Size, old_code: Code, new_code: Code) -> Change {
-  Change { position, old_code, new_code }
-}
-
 test "a repair changes a channel's partner with it" {
   var linked = with_repeater(), unlinked = three_channels()
   expect linked.repair()
@@ -114,7 +106,7 @@ test "a code that would get a channel's partner flagged isn't free for either" {
 
 test "partners are both stuck when one's site has no code left" {
   var directory = directory_of(
-    plain.low_codes.map(code => on(146_940, code))
+    low_codes.map(code => on(146_940, code))
       + [on(146_940, :d023), on(146_340, :d023), on(146_340, :d023)]
   )
   directory.link(52, 54)
@@ -157,7 +149,7 @@ test "a repair passes over a code that would get the partner flagged" {
 
 // Returns 51 channels that don't clash, and leave only this code and its alias free.
 fn crowd_without(spare: Code, kilohertz: Int) -> List<Channel> {
-  plain.low_codes.filter(code => not code.clashes_with(spare)).map(code => on(kilohertz, code))
+  low_codes.filter(code => not code.clashes_with(spare)).map(code => on(kilohertz, code))
 }
 
 test "a channel is stuck if each code that suits its site would get its partner flagged" {
@@ -236,11 +228,10 @@ test "a channel isn't stuck if the one that it clashed with changes later" {
 }
 
 test "a channel isn't stuck once its clash has gone, even if no code was free in its turn" {
-  far = usual_site(latitude: 41_300_000)
   var directory = directory_of(
     [on(146_940, :d023)]
-      + plain.low_codes[1..].map(code => Channel { code, site: far })
-      + [Channel { code: :d023, site: usual_site(latitude: 40_500_000) }]
+      + low_codes[1..].map(code => on(146_940, code, latitude: 41_300_000))
+      + [on(146_940, :d023, latitude: 40_500_000)]
       + [on(146_340, :d023), on(146_340, :d023)]
   )
   directory.link(0, 54)
@@ -284,10 +275,9 @@ test "a crowded repair with links agrees with the plain one, and does no harm" {
 // About half of these directories need a second pass.
 test "one repair finishes the job, however the turns depend on each other" {
   var rng = random.new(each(0..20))
-  var channels =
-    List.filled_by(200, _ => on(146_000 + rng.below(400), plain.low_codes[rng.below(10)]))
+  var channels = List.filled_by(200, _ => on(146_000 + rng.below(400), low_codes[rng.below(10)]))
   link_some(edit channels, 60, edit rng)
-  channels += plain.low_codes[10..].map(code => Channel { code })
+  channels += without_sites(low_codes[10..])
 
   var directory = directory_of(channels)
   repair = directory.repair()

@@ -1,7 +1,8 @@
 // Directories whose channels have sites, from outside the package.
-import dcs { Change, Code, CodeSet, Directory, LinkError, NoSuchChannel, Repair, Site, SiteError }
+import dcs { Code, CodeSet, Directory, LinkError, NoSuchChannel, Repair, Site, SiteError }
 import random
-import ../plain { Channel, directory_of, pairs_of, usual_site }
+import ./helpers { CrowdedCode, change, directory_of, low_codes, on, pairs_of, usual_site }
+import ./plain { Channel }
 
 fn four_channels() -> Directory {
   var directory = Directory()
@@ -114,8 +115,7 @@ test "recoding a position that doesn't exist is refused, and changes nothing" {
 
 test "a repair recodes the later channel of a pair, which can clear other pairs too" {
   var directory = four_channels()
-  change = Change { position: 1, old_code: :d047, new_code: :d025 }
-  expect directory.repair() == Repair { changes: [change], stuck: [] }
+  expect directory.repair() == Repair { changes: [change(1, :d047, :d025)], stuck: [] }
   expect pairs_of(directory).is_empty()
 
   directory.recode(2, :d244)
@@ -124,39 +124,31 @@ test "a repair recodes the later channel of a pair, which can clear other pairs 
 
 test "a repair doesn't take a later neighbor's code" {
   var directory = Directory.of([:d023, :d023, :d025])
-  change = Change { position: 1, old_code: :d023, new_code: :d026 }
-  expect directory.repair() == Repair { changes: [change], stuck: [] }
+  expect directory.repair() == Repair { changes: [change(1, :d023, :d026)], stuck: [] }
 }
 
 test "the 53rd channel at one site is stuck" {
   site: Site? = each(usual_site(), none)
   var directory = directory_of(List.filled(53, Channel { code: :d023, site }))
   repair = directory.repair()
-  expect repair.changes.map(change => change.position) == List.filled_by(51, at => at + 1)
-  expect repair.changes[..3].map(change => change.new_code) == [:d025, :d026, :d031]
+  expect repair.changes.map(changed => changed.position) == List.filled_by(51, at => at + 1)
+  expect repair.changes[..3].map(changed => changed.new_code) == [:d025, :d026, :d031]
   expect repair.stuck == [52]
   expect pairs_of(directory) == [(0, 52)]
   expect directory.repair() == Repair { changes: [], stuck: [52] }
 }
 
-fn along_105_west(latitude: Int, code: Code) -> Channel {
-  Channel { code, site: usual_site(latitude: latitude) }
-}
-
 test "a repair comes back to a channel when a later turn frees a code for it" {
   var directory = directory_of(
     [
-      along_105_west(40_000_000, :d023),
-      along_105_west(39_200_000, :d025),
-      along_105_west(40_500_000, :d023),
+      on(146_940, :d023),
+      on(146_940, :d025, latitude: 39_200_000),
+      on(146_940, :d023, latitude: 40_500_000),
     ]
-      + plain.low_codes[2..].map(code => along_105_west(41_300_000, code))
-      + [along_105_west(40_000_000, :d025)]
+      + low_codes[2..].map(code => on(146_940, code, latitude: 41_300_000))
+      + [on(146_940, :d025)]
   )
-  changes = [
-    Change { position: 2, old_code: :d023, new_code: :d025 },
-    Change { position: 53, old_code: :d025, new_code: :d026 },
-  ]
+  changes = [change(2, :d023, :d025), change(53, :d025, :d026)]
   expect directory.repair() == Repair { changes, stuck: [] }
   expect pairs_of(directory).is_empty()
 }
@@ -187,7 +179,7 @@ test "a crowded repair agrees with the plain one, and does no harm" {
 
   for (first, second) in pairs_of(directory) {
     expect before.has((first, second)) and repair.stuck.has(second)
-    expect repair.changes.all(change => change.position != first and change.position != second)
+    expect repair.changes.all(changed => changed.position != first and changed.position != second)
   }
 }
 
@@ -232,8 +224,6 @@ test "a lookup finds its neighbors however many channels have been added, at any
 }
 
 // There are few of each choice, so that channels often meet. No distance is near a sum of reaches.
-type CrowdedCode = Code where it is :d023 | :d047 | :d025 | :d244 | :d754
-
 table Band | frequency: Int | width: Int {
   usual    | 146_940_000    | 12_500
   touching | 146_952_500    | 12_500

@@ -1,17 +1,6 @@
 // Slow, plain versions of the rules, which the tests compare the package with. They're written from
 // the requirements' words, and see only what a caller sees.
-import ./dcs { Change, Code, Directory, Repair, Site }
-
-// The site of the examples: 146.94 MHz and 12.5 kHz wide, at 40 N 105 W, with a reach of 50 km.
-pub fn usual_site(
-  frequency: Int = 146_940_000,
-  width: Int = 12_500,
-  latitude: Int = 40_000_000,
-  longitude: Int = -105_000_000,
-  reach: Int = 50_000,
-) -> Site {
-  Site(frequency, width, latitude, longitude, reach) catch problem { panic("{problem}") }
-}
+import dcs { Change, Code, Repair, Site }
 
 fn radians(millionths: Int) -> F64 { (F64(millionths) / 1e6).to_radians() }
 
@@ -36,25 +25,7 @@ pub fn share_an_alias(a: Code, b: Code) -> Bool {
   alias_lists[Int(a)].any(code => alias_lists[Int(b)].has(code))
 }
 
-// The lower code of each of the 52 alias pairs, in rising order.
-pub const low_codes: List<Code> = Code.all.filter(code => code.number < code.inverse().number)
-
 pub data Channel { code: Code, site: Site? = none, partner: Size? = none }
-
-pub fn directory_of(channels: [Channel]) -> Directory {
-  var directory = Directory()
-  for channel in channels { directory.add_at(channel.code, channel.site) }
-
-  for position, channel in channels {
-    if channel.partner is some(partner) and position < partner { directory.link(position, partner) }
-  }
-
-  directory
-}
-
-pub fn pairs_of(directory: Directory) -> List<(Size, Size)> {
-  directory.flagged_pairs().map(pair => (pair.first, pair.second))
-}
 
 pub fn flagged_with(channels: [Channel], proposed: Channel) -> List<Size> {
   var found = List<Size>()
