@@ -44,3 +44,24 @@ pub fn pairs_of(directory: Directory) -> List<(Size, Size)> {
 pub fn change(position: Size, old_code: Code, new_code: Code) -> Change {
   Change { position, old_code, new_code }
 }
+
+// Channel 1 is a neighbor of 0 and of 2, which are out of each other's reach. 3 is on another band.
+pub fn four_channels() -> Directory {
+  var directory = Directory()
+  directory.add_at(:d023, usual_site())
+  directory.add_at(:d047, usual_site(latitude: 40_500_000))
+  directory.add_at(:d023, usual_site(latitude: 41_300_000))
+  directory.add_at(:d023, usual_site(frequency: 147_000_000))
+  directory
+}
+
+// Channels 0 and 1 are flagged, and 2 is on another band.
+pub fn three_channels() -> Directory {
+  directory_of([on(146_940, :d023), on(146_940, :d047), on(146_340, :d047)])
+}
+
+pub fn with_repeater() -> Directory {
+  var directory = three_channels()
+  directory.link(2, 1)
+  directory
+}
