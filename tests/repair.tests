@@ -186,18 +186,9 @@ test "a channel isn't stuck once its clash has gone, even if no code was free in
   expect pairs_of(directory).is_empty()
 }
 
-// Generated steps never use up all 52 pairs of codes, so this draws a crowd in which some are
-// stuck.
-test "a crowded repair agrees with the plain one, and does no harm" {
-  var rng = random.new(each(0..4))
-  var channels = List.filled_by(200, _ => {
-    site = usual_site(
-      frequency: 146_940_000 + rng.below(20_000),
-      latitude: 40_000_000 + rng.below(20) * 100_000,
-    )
-    Channel { code: Code.all[rng.below(20)], site: if rng.chance(0.1) { none } else { site } }
-  })
-
+// Repairs these channels, which have to be too crowded for all to get a code. The repair has to
+// agree with the plain one, and do no harm.
+fn checked_crowded_repair(take channels: List<Channel>) -> Repair {
   var directory = directory_of(channels)
   before = Set.of(pairs_of(directory))
   repair = directory.repair()
@@ -205,10 +196,27 @@ test "a crowded repair agrees with the plain one, and does no harm" {
   expect directory.codes == channels.map(channel => channel.code)
   expect not repair.stuck.is_empty() and not repair.changes.is_empty()
 
+  changed = repair.changes.map(each => each.position)
   for (first, second) in pairs_of(directory) {
     expect before.has((first, second)) and repair.stuck.has(second)
-    expect repair.changes.all(changed => changed.position != first and changed.position != second)
+    expect not changed.has(first) and not changed.has(second)
   }
+
+  repair
+}
+
+// The runs in steps.tests never use up all 52 pairs of codes, so this draws a crowd that does.
+test "a crowded repair agrees with the plain one, and does no harm" {
+  var rng = random.new(each(0..4))
+  channels = List.filled_by(200, _ => {
+    site = usual_site(
+      frequency: 146_940_000 + rng.below(20_000),
+      latitude: 40_000_000 + rng.below(20) * 100_000,
+    )
+    Channel { code: Code.all[rng.below(20)], site: if rng.chance(0.1) { none } else { site } }
+  })
+
+  _ = checked_crowded_repair(channels)
 }
 
 // The partners are anywhere in the order, and each pair takes the code of one of them.
@@ -227,19 +235,9 @@ test "a crowded repair with links agrees with the plain one, and does no harm" {
   var channels = List.filled_by(240, _ => on(146_940 + rng.below(60), Code.all[rng.below(20)]))
   link_some(edit channels, 80, edit rng)
 
-  var directory = directory_of(channels)
-  before = Set.of(pairs_of(directory))
-  repair = directory.repair()
-  expect repair == plain.repair(edit channels)
-  expect directory.codes == channels.map(channel => channel.code)
-
-  changed = repair.changes.map(each => each.position)
-  expect changed.any(position => channels[position].partner is not none)
+  repair = checked_crowded_repair(channels)
+  expect repair.changes.any(changed => channels[changed.position].partner is not none)
   expect repair.stuck.any(position => channels[position].partner is not none)
-  for (first, second) in pairs_of(directory) {
-    expect before.has((first, second)) and repair.stuck.has(second)
-    expect not changed.has(first) and not changed.has(second)
-  }
 }
 
 // Channels with no site take all but ten alias pairs, so one turn often frees a code for another.
