@@ -39,6 +39,21 @@ test "a code that would get a channel's partner flagged isn't free for either" {
   expect pairs_of(directory).is_empty()
 }
 
+test "a partner with no site takes every other channel's code from both" {
+  var directory = directory_of([
+    on(146_940, :d023),
+    on(146_940, :d023),
+    Channel { code: :d023 },
+    on(146_940, :d025, latitude: 45_000_000),
+  ])
+  directory.link(1, 2)
+  expect pairs_of(directory) == [(0, 1), (0, 2)]
+  expect directory.free_codes_for(each(1, 2)).complement().codes() == [:d023, :d025, :d047, :d244]
+  expect directory.repair()
+    == Repair { changes: [change(1, :d023, :d026), change(2, :d023, :d026)], stuck: [] }
+  expect pairs_of(directory).is_empty()
+}
+
 test "partners at one site don't count against each other, but do against a proposed channel" {
   var directory = directory_of([on(146_940, :d023), on(146_940, :d023)])
   directory.link(0, 1)

@@ -52,6 +52,19 @@ test "a repair comes back to a channel when a later turn frees a code for it" {
   expect pairs_of(directory).is_empty()
 }
 
+test "a repair changes every other channel in a row of bands that overlap by half a hertz" {
+  var directory = directory_of(List.filled_by(32, at => {
+    site = usual_site(frequency: 146_940_000 + 12_500 * at, width: 12_500 + at % 2)
+    Channel { code: :d023, site }
+  }))
+
+  expect pairs_of(directory) == List<(Size, Size)>.filled_by(31, at => (at, at + 1))
+
+  changes = List.filled_by(16, at => change(2 * at + 1, :d023, :d025))
+  expect directory.repair() == Repair { changes, stuck: [] }
+  expect pairs_of(directory).is_empty()
+}
+
 test "a repair changes a channel's partner with it" {
   var linked = with_repeater(), unlinked = three_channels()
   expect linked.repair()
@@ -158,6 +171,37 @@ test "a channel with no free code in its turn can change in its partner's, or in
   directory.link(51, 55)
   changes = [change(51, :d023, :d026), change(53, :d026, :d025), change(55, :d023, :d026)]
   expect directory.repair() == Repair { changes, stuck: [] }
+  expect pairs_of(directory).is_empty()
+}
+
+test "partners with no free code change once a turn near one of them frees a code" {
+  var directory = directory_of(
+    without_sites(low_codes[3..]) + [
+      on(146_940, :d023),
+      on(146_940, :d026),
+      on(146_940, :d023),
+      on(146_340, :d023),
+      on(146_340, :d025, latitude: 41_300_000),
+      on(146_340, :d025, latitude: 40_500_000),
+    ]
+  )
+  directory.link(51, 52)
+  expect directory.free_codes_for(51).is_empty()
+
+  changes = [change(51, :d023, :d025), change(52, :d023, :d025), change(54, :d025, :d026)]
+  expect directory.repair() == Repair { changes, stuck: [] }
+  expect pairs_of(directory).is_empty()
+}
+
+test "a repaired directory can be added to, linked and repaired again" {
+  var directory = directory_of([on(146_940, :d023), on(146_940, :d023)])
+  expect directory.repair() == Repair { changes: [change(1, :d023, :d025)], stuck: [] }
+
+  directory.add_at(:d025, usual_site(frequency: 146_340_000))
+  directory.link(1, 2)
+  directory.add_at(:d244, usual_site(frequency: 146_340_000))
+  expect pairs_of(directory) == [(2, 3)]
+  expect directory.repair() == Repair { changes: [change(3, :d244, :d023)], stuck: [] }
   expect pairs_of(directory).is_empty()
 }
 
