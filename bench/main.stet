@@ -1,6 +1,7 @@
 // Times the package on directories of random codes.
-import dcs { Code, Directory, Site }
+import dcs { Code, Directory }
 import random
+import ../test/support/continent { draw_site }
 
 fn time_directory(channel_count: Size) {
   var rng = random.new(1)
@@ -17,17 +18,11 @@ fn time_directory(channel_count: Size) {
   )
 }
 
-// The channels are on 1,000 frequencies, 12.5 kHz apart, across the United States.
 fn time_continent(code_count: Size, width: Int, reach: Int) {
   var rng = random.new(1), directory = Directory()
   for _ in 0..100_000 {
-    frequency = 144_000_000 + 12_500 * rng.below(1000)
-    latitude = rng.between(25_000_000, 49_000_000)
-    longitude = rng.between(-125_000_000, -67_000_000)
-    directory.add_at(
-      Code.all[rng.below(code_count)],
-      Site(frequency, width, latitude, longitude, reach),
-    )
+    site = draw_site(edit rng, width: width, reach: reach)
+    directory.add_at(Code.all[rng.below(code_count)], site)
   }
 
   started = Clock.monotonic()

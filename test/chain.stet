@@ -1,14 +1,11 @@
 // Repairs 100,000 channels that need 50,000 passes, since each has to wait for the next to change.
 import dcs { Code, Directory, Site }
+import ./support/check { check }
 
 const chain_size = 50_000
 
 // The steps are 100 Hz apart, all at one place.
 fn site_at(step: Int, width: Int) -> Site { Site(146_000_000 + 100 * step, width, 0, 0, 1) }
-
-fn check(holds: Bool, what: Str) {
-  if not holds { panic("wrong: {what}") }
-}
 
 fn main() {
   // Channels with no site leave three alias pairs, which the steps take in turn.

@@ -1,6 +1,8 @@
 // Flags and repairs 100,000 channels on 1,000 frequencies across a continent.
-import dcs { Code, Directory, Site }
+import dcs { Code, Directory }
 import random
+import ./support/check { check }
+import ./support/continent { draw_site }
 
 const channel_count = 100_000
 
@@ -9,14 +11,11 @@ const channel_count = 100_000
 fn continent(code_count: Size) -> Directory {
   var rng = random.new(1), directory = Directory()
   for position in 0..channel_count {
-    is_huge = position % 10_000 == 1
-    site = Site(
-      frequency: 144_000_000 + 12_500 * rng.below(1000),
-      width: if is_huge { 1_000_000 } else { 12_500 },
-      latitude: rng.between(25_000_000, 49_000_000),
-      longitude: rng.between(-125_000_000, -67_000_000),
-      reach: if is_huge { 1_000_000 } else { rng.between(10_000, 100_000) },
-    )
+    site = if position % 10_000 == 1 {
+      draw_site(edit rng, width: 1_000_000, reach: 1_000_000)
+    } else {
+      draw_site(edit rng)
+    }
 
     directory.add_at(
       Code.all[rng.below(code_count)],
@@ -25,10 +24,6 @@ fn continent(code_count: Size) -> Directory {
   }
 
   directory
-}
-
-fn check(holds: Bool, what: Str) {
-  if not holds { panic("wrong: {what}") }
 }
 
 fn main() {

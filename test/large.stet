@@ -1,13 +1,10 @@
 // Checks directories that are far larger than the tests generate.
 import dcs { Code, Directory }
+import ./support/check { check }
 
 // The channels use the first `code_count` codes in turn.
 fn directory_of(channel_count: Size, code_count: Size) -> Directory {
   Directory.of(List.filled_by(channel_count, position => Code.all[position % code_count]))
-}
-
-fn check(holds: Bool, what: Str) {
-  if not holds { panic("wrong: {what}") }
 }
 
 fn main() {

@@ -1,6 +1,8 @@
 // Repairs 50,000 linked repeaters on 1,000 frequencies across a continent.
-import dcs { Code, Directory, Site }
+import dcs { Code, Directory }
 import random
+import ./support/check { check }
+import ./support/continent { draw_site }
 
 const repeater_count = 50_000
 
@@ -8,27 +10,16 @@ const repeater_count = 50_000
 // the first `code_count` codes.
 fn repeaters(code_count: Size) -> Directory {
   var directory = Directory()
-  for offset in [0, -600_000] {
+  for lowest_frequency in [144_000_000, 143_400_000] {
     var rng = random.new(1)
     for _ in 0..repeater_count {
-      site = Site(
-        frequency: 144_000_000 + 12_500 * rng.below(1000) + offset,
-        width: 12_500,
-        latitude: rng.between(25_000_000, 49_000_000),
-        longitude: rng.between(-125_000_000, -67_000_000),
-        reach: rng.between(10_000, 100_000),
-      )
-
+      site = draw_site(edit rng, lowest_frequency)
       directory.add_at(Code.all[rng.below(code_count)], site)
     }
   }
 
   for output in 0..repeater_count { directory.link(output, output + repeater_count) }
   directory
-}
-
-fn check(holds: Bool, what: Str) {
-  if not holds { panic("wrong: {what}") }
 }
 
 fn main() {

@@ -1,12 +1,9 @@
 // Flags and repairs 100,000 short-range channels on one frequency.
 import dcs { Change, Code, Directory, Pair, Repair, Site }
+import ./support/check { check }
 
 fn site_at(latitude: Int, longitude: Int) -> Site {
   Site(146_940_000, 12_500, latitude, longitude, 200)
-}
-
-fn check(holds: Bool, what: Str) {
-  if not holds { panic("wrong: {what}") }
 }
 
 fn main() {

@@ -2,15 +2,12 @@
 // width. Flagging and repair have to be quick in all of them.
 import dcs { Code, Directory, Site }
 import random
+import ./support/check { check }
 
 const fleet_size = 50_000
 
 // A meter is about this many millionths of a degree of latitude.
 const millionths_per_meter = 9
-
-fn check(holds: Bool, what: Str) {
-  if not holds { panic("wrong: {what}") }
-}
 
 // Returns 1, 10, 100 and so on up to a million.
 fn draw_scale(edit rng: random.Rng) -> Int { Int(10).pow(rng.below(7)) }
