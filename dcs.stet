@@ -18,6 +18,9 @@ part bounds
 part site_tree
 part site_index
 part directory
+part group
 part link
+part flag
+part free_code
 part repair
-part proofs/code_set, proofs/site_tree, proofs/repair
+part proofs/code_set, proofs/site_tree, proofs/free_code, proofs/repair

@@ -305,17 +305,6 @@ pub spec fn Directory.lowest_suitable(self, codes: [Code], position: Size) -> Co
   Code.all.first_where(code => @is_suitable(codes, position, code))
 }
 
-// Says whether a code is free for a channel, which is when recoding to it would leave both that
-// channel and any partner flagged with none.
-pub spec fn Directory.is_suitable(self, codes: [Code], position: Size, code: Code) -> Bool {
-  opaque
-
-  require position < codes.size == @codes.size
-
-  after = @recoded(codes, position, code)
-  @is_clear(after, position) and @is_clear(after, @partner(position) else position)
-}
-
 // Says whether the changes are just the codes that differ, in rising order of position.
 pub spec fn lists_changes(changes: [Change], before: [Code], after: [Code]) -> Bool {
   (every j in 0..changes.size {
