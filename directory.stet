@@ -72,7 +72,7 @@ pub fn Directory.add_at(edit self, code: Code, site: Site?) {
   if site is some(known) { @index.add(position, known) }
 }
 
-// Changes a channel's code to any other, even one that clashes. It keeps its position and site.
+// Changes a channel's code to any other, even one that isn't free. It keeps its position and site.
 // If it has a partner, that gets the same code.
 pub fn Directory.recode(edit self, position: Int, code: Code) fails NoSuchChannel {
   claim succeeds == (0 <= position < old @codes.size)

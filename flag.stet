@@ -2,32 +2,43 @@
 
 part of dcs
 
-// Says whether a channel with this code and site would be flagged with the one at `position`.
-pub spec fn Directory.would_flag(self, code: Code, site: Site?, position: Size) -> Bool {
-  position < @codes.size
-    and code.clashes_with(@codes[position])
-    and are_neighbors(site, @site(position))
+// This is the rule for a flag: the codes clash, and the channels are neighbors. It says whether a
+// proposed channel with this code and site would be flagged with `other`. The directory's channels
+// are taken to have `codes`, so that a claim can also speak of what a recoding would do.
+pub spec fn Directory.would_be_flagged(
+  self,
+  codes: [Code],
+  code: Code,
+  site: Site?,
+  other: Size,
+) -> Bool {
+  other < codes.size and code.clashes_with(codes[other]) and are_neighbors(site, @site(other))
 }
 
-// Says whether two channels would be flagged, if the directory had these codes.
-pub spec fn Directory.would_clash(self, codes: [Code], one: Size, other: Size) -> Bool {
+// Applies that rule to two of the directory's channels. One is never flagged with itself, or with
+// its partner.
+pub spec fn Directory.are_flagged(self, codes: [Code], one: Size, other: Size) -> Bool {
   one < codes.size
-    and other < codes.size
-    and one != other
-    and @partner(one) != other
-    and codes[one].clashes_with(codes[other])
-    and are_neighbors(@site(one), @site(other))
+    and other != one
+    and other != @partner(one)
+    and @would_be_flagged(codes, codes[one], @site(one), other)
 }
 
-pub spec fn Directory.flags(self, pair: Pair) -> Bool {
-  is_flagged(@codes, pair)
-    and @partner(pair.first) != pair.second
-    and are_neighbors(@site(pair.first), @site(pair.second))
+pub spec fn Directory.is_flagged_with_earlier(self, codes: [Code], position: Size) -> Bool {
+  opaque
+
+  any earlier in 0..position { @are_flagged(codes, position, earlier) }
 }
 
-// Says whether the pair is flagged where all channels are neighbors, as those with no sites are.
-pub spec fn is_flagged(codes: [Code], pair: Pair) -> Bool {
-  pair.first < pair.second < codes.size and codes[pair.first].clashes_with(codes[pair.second])
+pub proof fn being_flagged_is_symmetric(
+  directory: Directory,
+  codes: [Code],
+  one: Size,
+  other: Size,
+) {
+  claim directory.are_flagged(codes, one, other) == directory.are_flagged(codes, other, one)
+
+  being_neighbors_is_symmetric(directory.site(one), directory.site(other))
 }
 
 // Returns the positions of the channels that a channel with this code and no site would be flagged
@@ -49,30 +60,35 @@ pub fn Directory.clashing_with(self, code: Code) -> [Size] {
 // Returns the positions of the channels that a channel with this code and site would be flagged
 // with, in rising order.
 pub fn Directory.clashing_at(self, code: Code, site: Site?) -> List<Size> {
-  claim every position: Size { result.has(position) == @would_flag(code, site, position) }
+  claim every position: Size {
+    result.has(position) == @would_be_flagged(@codes, code, site, position)
+  }
+
   claim is_rising(result)
 
   known = site else return copy @clashing_with(code)
-  var clashing = List<Size>()
+  var flagged = List<Size>()
   for position in @index.candidates(known, @codes.size) {
     invariant every other in _rest.remaining() { other < @codes.size }
-    invariant every other in clashing { @would_flag(code, known, other) }
+    invariant every other in flagged { @would_be_flagged(@codes, code, known, other) }
     invariant every other in 0..@codes.size {
-      if @would_flag(code, known, other) { clashing.has(other) or _rest.remaining().has(other) }
+      if @would_be_flagged(@codes, code, known, other) {
+        flagged.has(other) or _rest.remaining().has(other)
+      }
     }
 
-    if @is_flagged_with(position, code, known) { clashing.push(position) }
+    if @is_flagged_with(position, code, known) { flagged.push(position) }
   }
 
-  clashing.sort()
-  clashing.dedup()  // The index doesn't promise to list a candidate just once.
-  clashing
+  flagged.sort()
+  flagged.dedup()  // The index doesn't promise to list a candidate just once.
+  flagged
 }
 
 fn Directory.is_flagged_with(self, position: Size, code: Code, site: Site) -> Bool {
   require position < @codes.size
 
-  claim result == @would_flag(code, site, position)
+  claim result == @would_be_flagged(@codes, code, site, position)
 
   code.clashes_with(@codes[position]) and @index.is_neighbor(position, site)
 }
@@ -83,9 +99,8 @@ pub data Pair { first: Size, second: Size }
 // Returns each pair of neighbors whose alias sets share a code, in order of `first` and then
 // `second`. Partners aren't each other's neighbors.
 pub fn Directory.flagged_pairs(self) -> List<Pair> {
-  claim every pair in result { @flags(pair) }
   claim every pair: Pair {
-    if @flags(pair) { result.has(pair) }
+    result.has(pair) == (pair.first < pair.second and @are_flagged(@codes, pair.first, pair.second))
   }
 
   claim every pair in result { @partner(pair.first) != pair.second }
@@ -95,7 +110,10 @@ pub fn Directory.flagged_pairs(self) -> List<Pair> {
   for first, code in @codes {
     // The list has the pairs of every earlier channel, in order.
     invariant are_in_order(pairs)
-    invariant every pair: Pair { pairs.has(pair) == (@flags(pair) and pair.first < first) }
+    invariant every pair: Pair {
+      pairs.has(pair)
+        == (pair.first < min(first, pair.second) and @are_flagged(@codes, pair.first, pair.second))
+    }
 
     partner = @partners.get(first)
     if @index.site_of(first) is some(site) {
@@ -108,9 +126,9 @@ pub fn Directory.flagged_pairs(self) -> List<Pair> {
   pairs
 }
 
-// Pairs a channel with each of the `clashing` ones that come after it, apart from its partner.
-fn add_later_pairs(edit pairs: List<Pair>, first: Size, partner: Size?, clashing: [Size]) {
-  proved require is_rising(clashing) and are_in_order(pairs)
+// Pairs a channel with each of the `flagged` ones that come after it, apart from its partner.
+fn add_later_pairs(edit pairs: List<Pair>, first: Size, partner: Size?, flagged: [Size]) {
+  proved require is_rising(flagged) and are_in_order(pairs)
   proved require every pair in pairs { pair.first < first }
 
   claim are_in_order(pairs)
@@ -120,10 +138,10 @@ fn add_later_pairs(edit pairs: List<Pair>, first: Size, partner: Size?, clashing
         or (pair.first == first
           and first < pair.second
           and pair.second != partner
-          and clashing.has(pair.second)))
+          and flagged.has(pair.second)))
   }
 
-  later = clashing[clashing.partition_point(position => position <= first)..]
+  later = flagged[flagged.partition_point(position => position <= first)..]
 
   for at, second in later {
     invariant every pair in pairs {

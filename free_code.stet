@@ -2,31 +2,29 @@
 
 part of dcs
 
-pub spec fn Directory.is_free(self, code: Code, site: Site?, ignored: Size?) -> Bool {
-  every position in 0..@codes.size {
-    @is_same_or_partner(ignored, position) or not @would_flag(code, site, position)
-  }
+// A code is free for a proposed channel if, with it, that channel would be flagged with none.
+pub spec fn Directory.is_free_at(self, site: Site?, code: Code) -> Bool {
+  every other in 0..@codes.size { not @would_be_flagged(@codes, code, site, other) }
 }
 
-pub spec fn Directory.is_clear(self, codes: [Code], position: Size) -> Bool {
-  every other in 0..codes.size { not @would_clash(codes, position, other) }
-}
-
-// Says whether a code is free for a channel, which is when recoding to it would leave both that
-// channel and any partner flagged with none.
-pub spec fn Directory.is_suitable(self, codes: [Code], position: Size, code: Code) -> Bool {
+// A code is free for a channel if recoding to it would leave that channel, and any partner, flagged
+// with none.
+pub spec fn Directory.is_free_for(self, codes: [Code], position: Size, code: Code) -> Bool {
   opaque
 
   require position < codes.size == @codes.size
 
   after = @recoded(codes, position, code)
-  @is_clear(after, position) and @is_clear(after, @partner(position) else position)
+  partner = @partner(position) else position
+  every other in 0..codes.size {
+    not @are_flagged(after, position, other) and not @are_flagged(after, partner, other)
+  }
 }
 
 // Returns the codes with which a new channel, at this site or with none, would be flagged with no
 // other.
 pub fn Directory.free_codes_at(self, site: Site?) -> CodeSet {
-  claim every code: Code { result.has(code) == @is_free(code, site, none) }
+  claim every code: Code { result.has(code) == @is_free_at(site, code) }
 
   @free_codes(site, none)
 }
@@ -36,7 +34,7 @@ pub fn Directory.free_codes_at(self, site: Site?) -> CodeSet {
 pub fn Directory.free_codes_for(self, position: Int) -> CodeSet fails NoSuchChannel {
   claim succeeds == (0 <= position < @codes.size)
   claim if succeeds {
-    every code: Code { result.has(code) == @is_suitable(@codes, position, code) }
+    every code: Code { result.has(code) == @is_free_for(@codes, position, code) }
   }
 
   // A code that no other channel has or aliases is free, so a link alone never blocks a repair.
@@ -53,8 +51,8 @@ pub fn Directory.free_codes_for(self, position: Int) -> CodeSet fails NoSuchChan
     every code: Code {
       every pair: Pair {
         if result.has(code)
-            and @would_clash(@recoded(@codes, position, code), pair.first, pair.second) {
-          @would_clash(@codes, pair.first, pair.second)
+            and @are_flagged(@recoded(@codes, position, code), pair.first, pair.second) {
+          @are_flagged(@codes, pair.first, pair.second)
         }
       }
     }
@@ -64,13 +62,13 @@ pub fn Directory.free_codes_for(self, position: Int) -> CodeSet fails NoSuchChan
 
   prove every code: Code {
     every pair: Pair {
-      if @is_suitable(@codes, position, code)
-          and @would_clash(@recoded(@codes, position, code), pair.first, pair.second) {
-        @would_clash(@codes, pair.first, pair.second)
+      if @is_free_for(@codes, position, code)
+          and @are_flagged(@recoded(@codes, position, code), pair.first, pair.second) {
+        @are_flagged(@codes, pair.first, pair.second)
       }
     }
   } by {
-    free_code_leaves_clashes_alone(self, @codes, position, code, pair.first, pair.second)
+    free_code_leaves_flagged_pairs_alone(self, @codes, position, code, pair.first, pair.second)
   }
 
   @free_codes_with_partner(position)
@@ -80,7 +78,7 @@ pub fn Directory.free_codes_for(self, position: Int) -> CodeSet fails NoSuchChan
 fn Directory.free_codes_with_partner(self, position: Size) -> CodeSet {
   proved require position < @codes.size
 
-  claim every code: Code { result.has(code) == @is_suitable(@codes, position, code) }
+  claim every code: Code { result.has(code) == @is_free_for(@codes, position, code) }
 
   free = @free_codes(@index.site_of(position), position)
   partner = @partners.get(position) else return free
@@ -89,25 +87,26 @@ fn Directory.free_codes_with_partner(self, position: Size) -> CodeSet {
 
 // The `ignored` channel and its partner don't count.
 fn Directory.free_codes(self, site: Site?, ignored: Size?) -> CodeSet {
-  claim every code: Code { result.has(code) == @is_free(code, site, ignored) }
+  claim every code: Code { result.has(code) != @is_taken(code, site, ignored) }
 
   taken = if site is some(known) { @taken_near(known, ignored) } else { @taken_anywhere(ignored) }
   taken.complement()
 }
 
 fn Directory.taken_near(self, site: Site, ignored: Size?) -> CodeSet {
-  claim every code: Code { result.has(code) != @is_free(code, site, ignored) }
+  claim every code: Code { result.has(code) == @is_taken(code, site, ignored) }
 
   var taken = CodeSet()
   for position in @index.candidates(site, @codes.size) {
     invariant every code: Code {
-      if taken.has(code) { not @is_free(code, site, ignored) }
+      if taken.has(code) { @is_taken(code, site, ignored) }
     }
 
     invariant every other in _rest.remaining() { other < @codes.size }
     invariant every other in 0..@codes.size {
       every code: Code {
-        if not @is_same_or_partner(ignored, other) and @would_flag(code, site, other) {
+        if not @is_same_or_partner(ignored, other)
+            and @would_be_flagged(@codes, code, site, other) {
           taken.has(code) or _rest.remaining().has(other)
         }
       }
@@ -128,13 +127,13 @@ fn Directory.taken_near(self, site: Site, ignored: Size?) -> CodeSet {
 
 // With no site, every channel is a neighbor, so it's quicker to go by the codes.
 fn Directory.taken_anywhere(self, ignored: Size?) -> CodeSet {
-  claim every code: Code { result.has(code) != @is_free(code, none, ignored) }
+  claim every code: Code { result.has(code) == @is_taken(code, none, ignored) }
 
   partner = if ignored is some(position) { @partners.get(position) } else { none }
   var taken = CodeSet()
   for at, code in Code.all {
     invariant every other: Code {
-      taken.has(other) == (Int(other) < at and not @is_free(other, none, ignored))
+      taken.has(other) == (Int(other) < at and @is_taken(other, none, ignored))
     }
 
     if @is_used_by_another(code, ignored, partner) { taken.add(code) }
@@ -146,7 +145,14 @@ fn Directory.taken_anywhere(self, ignored: Size?) -> CodeSet {
 fn Directory.is_used_by_another(self, code: Code, ignored: Size?, partner: Size?) -> Bool {
   proved require partner == if ignored is some(position) { @partner(position) } else { none }
 
-  claim result != @is_free(code, none, ignored)
+  claim result == @is_taken(code, none, ignored)
 
   @clashing_with(code).any(position => position != ignored and position != partner)
+}
+
+// Says whether a channel with this code and site would be flagged with one that isn't `ignored`.
+spec fn Directory.is_taken(self, code: Code, site: Site?, ignored: Size?) -> Bool {
+  any other in 0..@codes.size {
+    not @is_same_or_partner(ignored, other) and @would_be_flagged(@codes, code, site, other)
+  }
 }

@@ -43,7 +43,9 @@ pub fn Directory.link(edit self, one: Int, other: Int) fails NoSuchChannel | Lin
 
   // Linking removes the partners' own flag, and changes no other.
   claim every pair: Pair {
-    @flags(pair) == ((old self).flags(pair) and @partner(pair.first) != pair.second)
+    @are_flagged(@codes, pair.first, pair.second)
+      == ((old self).are_flagged(@codes, pair.first, pair.second)
+        and @partner(pair.first) != pair.second)
   }
 
   if not 0 <= one < @codes.size { fail NoSuchChannel { position: one } }

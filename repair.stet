@@ -1,4 +1,4 @@
-// Recodes a directory's channels so that they don't clash.
+// Recodes a directory's channels so that they aren't flagged.
 
 part of dcs
 
@@ -14,8 +14,7 @@ pub fn Directory.repair(edit self) -> Repair {
   claim @codes.size == old @codes.size and @has_sites_of(old self) and @has_links_of(old self)
   claim any passes in 0..=@codes.size { @codes == (old self).codes_after_passes(passes) }
   claim every position in 0..@codes.size {
-    result.stuck.has(position)
-      == any first in 0..position { @flags(Pair { first, second: position }) }
+    result.stuck.has(position) == @is_flagged_with_earlier(@codes, position)
   }
 
   claim lists_changes(result.changes, old @codes, @codes)
@@ -23,15 +22,17 @@ pub fn Directory.repair(edit self) -> Repair {
 
   // No stuck channel has a free code.
   claim every position in result.stuck {
-    every code: Code { not @is_suitable(@codes, position, code) }
+    every code: Code { not @is_free_for(@codes, position, code) }
   }
 
   // No pair is new, a recoded channel is in none, and the later channel of each is stuck.
   claim every pair: Pair {
-    if @flags(pair) {
-      (old self).flags(pair) and result.stuck.has(pair.second) and every change in result.changes {
-        change.position != pair.first and change.position != pair.second
-      }
+    if @are_flagged(@codes, pair.first, pair.second) {
+      (old self).are_flagged(old @codes, pair.first, pair.second)
+        and result.stuck.has(max(pair.first, pair.second))
+        and every change in result.changes {
+          change.position != pair.first and change.position != pair.second
+        }
     }
   }
 
@@ -50,20 +51,13 @@ pub fn Directory.repair(edit self) -> Repair {
   }
 
   prove every pair: Pair {
-    if @flags(pair) {
-      before.flags(pair)
+    if @are_flagged(@codes, pair.first, pair.second) {
+      before.are_flagged(before.codes, pair.first, pair.second)
         and @codes[pair.first] == before.codes[pair.first]
         and @codes[pair.second] == before.codes[pair.second]
     }
   } by {
     passes_leave_flagged_pairs_alone(before, passes, pair.first, pair.second)
-  }
-
-  prove every position in 0..@codes.size {
-    @clashes_with_earlier(@codes, position)
-      == any first in 0..position { @flags(Pair { first, second: position }) }
-  } by {
-    clashing_is_being_flagged(self, position)
   }
 
   var stuck = List<Size>()
@@ -134,8 +128,8 @@ fn Directory.take_turn(edit self, position: Size, edit standings: List<Standing>
   }
 
   spec before = self
-  proof lowest_suitable_is_lowest(self, @codes, position)
-  if not @is_flagged_with_earlier(position) {
+  proof lowest_free_code_is_lowest(self, @codes, position)
+  if not @needs_new_code(position) {
     standings[position] = :settled
     return false
   }
@@ -157,7 +151,7 @@ fn Directory.take_turn(edit self, position: Size, edit standings: List<Standing>
   true
 }
 
-// A change of code can clear a neighbor's clash, or free a code for that neighbor and its partner.
+// A change of code can remove a neighbor's flag, or free a code for that neighbor and its partner.
 fn Directory.reconsider_near(self, changed: Size, edit standings: List<Standing>) {
   proved require standings.size == @codes.size
 
@@ -214,10 +208,10 @@ fn changes_between(before: [Code], after: [Code]) -> List<Change> {
   changes
 }
 
-fn Directory.is_flagged_with_earlier(self, position: Size) -> Bool {
+fn Directory.needs_new_code(self, position: Size) -> Bool {
   require position < @codes.size
 
-  claim result == @clashes_with_earlier(@codes, position)
+  claim result == @is_flagged_with_earlier(@codes, position)
 
   code = @codes[position]
   partner = @partners.get(position)
@@ -233,8 +227,8 @@ fn Directory.is_flagged_with_earlier(self, position: Size) -> Bool {
 pub proof fn a_second_repair_changes_nothing(repaired: Directory, passes: Size) {
   require every position in 0..repaired.codes.size {
     every code: Code {
-      not repaired.is_suitable(repaired.codes, position, code)
-        or not any first in 0..position { repaired.flags(Pair { first, second: position }) }
+      not repaired.is_free_for(repaired.codes, position, code)
+        or not repaired.is_flagged_with_earlier(repaired.codes, position)
     }
   }
 
@@ -244,7 +238,7 @@ pub proof fn a_second_repair_changes_nothing(repaired: Directory, passes: Size) 
   a_second_repair_changes_nothing(repaired, passes - 1)
 
   standings = range_list(0, repaired.codes.size)
-    .map(position => if repaired.clashes_with_earlier(repaired.codes, position) {
+    .map(position => if repaired.is_flagged_with_earlier(repaired.codes, position) {
       Standing.stuck
     } else {
       Standing.settled
@@ -284,25 +278,20 @@ pub spec fn Directory.codes_after_turn(self, codes: [Code], position: Size) -> [
 
   claim result.size == @codes.size
 
-  if @clashes_with_earlier(codes, position) and @lowest_suitable(codes, position) is some(code) {
+  if @is_flagged_with_earlier(codes, position)
+      and @lowest_free_code(codes, position) is some(code) {
     @recoded(codes, position, code)
   } else {
     codes
   }
 }
 
-pub spec fn Directory.clashes_with_earlier(self, codes: [Code], position: Size) -> Bool {
-  opaque
-
-  any other in 0..position { @would_clash(codes, position, other) }
-}
-
-pub spec fn Directory.lowest_suitable(self, codes: [Code], position: Size) -> Code? {
+pub spec fn Directory.lowest_free_code(self, codes: [Code], position: Size) -> Code? {
   opaque
 
   require position < codes.size == @codes.size
 
-  Code.all.first_where(code => @is_suitable(codes, position, code))
+  Code.all.first_where(code => @is_free_for(codes, position, code))
 }
 
 // Says whether the changes are just the codes that differ, in rising order of position.

@@ -2,8 +2,8 @@
 
 part of dcs
 
-// Two channels that clash after a free code is taken weren't recoded, since those are left clear.
-proof fn free_code_leaves_clashes_alone(
+// Two channels that are flagged after a free code is taken weren't recoded.
+proof fn free_code_leaves_flagged_pairs_alone(
   directory: Directory,
   codes: [Code],
   position: Size,
@@ -15,8 +15,8 @@ proof fn free_code_leaves_clashes_alone(
 
   spec after = directory.recoded(codes, position, code)
 
-  claim if directory.is_suitable(codes, position, code)
-      and directory.would_clash(after, one, other) {
+  claim if directory.is_free_for(codes, position, code)
+      and directory.are_flagged(after, one, other) {
     after[one] == codes[one] and after[other] == codes[other]
   }
 

@@ -2,17 +2,17 @@
 
 part of dcs
 
-proof fn lowest_suitable_is_lowest(directory: Directory, codes: [Code], position: Size) {
+proof fn lowest_free_code_is_lowest(directory: Directory, codes: [Code], position: Size) {
   require position < codes.size == directory.codes.size
 
-  claim if directory.lowest_suitable(codes, position) is some(lowest) {
-    directory.is_suitable(codes, position, lowest) and every code: Code {
-      if directory.is_suitable(codes, position, code) {
+  claim if directory.lowest_free_code(codes, position) is some(lowest) {
+    directory.is_free_for(codes, position, lowest) and every code: Code {
+      if directory.is_free_for(codes, position, code) {
         lowest == code or lowest.number < code.number
       }
     }
   } else {
-    every code: Code { not directory.is_suitable(codes, position, code) }
+    every code: Code { not directory.is_free_for(codes, position, code) }
   }
 
   codes_are_in_order()
@@ -33,9 +33,9 @@ spec fn Directory.is_true(self, position: Size, standing: Standing) -> Bool {
 
   match standing {
     :due => true
-    :settled => not @clashes_with_earlier(@codes, position)
-    :stuck => @clashes_with_earlier(@codes, position)
-      and every code: Code { not @is_suitable(@codes, position, code) }
+    :settled => not @is_flagged_with_earlier(@codes, position)
+    :stuck => @is_flagged_with_earlier(@codes, position)
+      and every code: Code { not @is_free_for(@codes, position, code) }
   }
 }
 
@@ -63,9 +63,10 @@ spec fn Directory.is_near(self, changed: Size, position: Size) -> Bool {
 proof fn rules_agree(before: Directory, now: Directory, codes: [Code], position: Size) {
   require now.has_channels_of(before) and position < codes.size == before.codes.size
 
-  claim now.clashes_with_earlier(codes, position) == before.clashes_with_earlier(codes, position)
+  claim now.is_flagged_with_earlier(codes, position)
+    == before.is_flagged_with_earlier(codes, position)
   claim every code: Code {
-    now.is_suitable(codes, position, code) == before.is_suitable(codes, position, code)
+    now.is_free_for(codes, position, code) == before.is_free_for(codes, position, code)
   }
 }
 
@@ -116,7 +117,7 @@ proof fn standing_stays_true(
   standing: Standing,
 ) {
   require now.has_channels_of(before) and changed < now.codes.size and position < now.codes.size
-  require before.is_suitable(before.codes, changed, code)
+  require before.is_free_for(before.codes, changed, code)
   require now.codes == before.recoded(before.codes, changed, code)
   require before.is_true(position, standing) or (position == changed and standing is :settled)
   require if standing is :stuck {
@@ -128,8 +129,8 @@ proof fn standing_stays_true(
 
   rules_agree(before, now, now.codes, position)
   if standing is :settled {
-    prove every other in 0..position { not before.would_clash(now.codes, position, other) } by {
-      free_code_leaves_clashes_alone(before, before.codes, changed, code, position, other)
+    prove every other in 0..position { not before.are_flagged(now.codes, position, other) } by {
+      free_code_leaves_flagged_pairs_alone(before, before.codes, changed, code, position, other)
     }
   } else if standing is :stuck {
     partner = before.partner(position) else position
@@ -164,23 +165,16 @@ proof fn far_changes_have_no_bearing(
     }
   }
 
-  claim directory.clashes_with_earlier(after, position)
-    == directory.clashes_with_earlier(codes, position)
+  claim directory.is_flagged_with_earlier(after, position)
+    == directory.is_flagged_with_earlier(codes, position)
   claim every code: Code {
-    directory.is_suitable(after, position, code) == directory.is_suitable(codes, position, code)
+    directory.is_free_for(after, position, code) == directory.is_free_for(codes, position, code)
   }
 
   prove after[position] == codes[position]
 }
 
-proof fn clashing_is_being_flagged(directory: Directory, position: Size) {
-  require position < directory.codes.size
-
-  claim directory.clashes_with_earlier(directory.codes, position)
-    == any first in 0..position { directory.flags(Pair { first, second: position }) }
-}
-
-// Two channels that clash after some passes have the codes that they began with.
+// Two channels that are flagged after some passes have the codes that they began with.
 proof fn passes_leave_flagged_pairs_alone(
   directory: Directory,
   passes: Size,
@@ -189,7 +183,7 @@ proof fn passes_leave_flagged_pairs_alone(
 ) {
   spec after = directory.codes_after_passes(passes)
 
-  claim if directory.would_clash(after, one, other) {
+  claim if directory.are_flagged(after, one, other) {
     after[one] == directory.codes[one] and after[other] == directory.codes[other]
   }
 
@@ -215,7 +209,7 @@ proof fn turns_leave_flagged_pairs_alone(
 
   spec after = directory.codes_after_turns(start, turns)
 
-  claim if directory.would_clash(after, one, other) {
+  claim if directory.are_flagged(after, one, other) {
     after[one] == start[one] and after[other] == start[other]
   }
 
@@ -223,7 +217,7 @@ proof fn turns_leave_flagged_pairs_alone(
   position = turns - 1
   codes = directory.codes_after_turns(start, position)
   turns_leave_flagged_pairs_alone(directory, start, position, one, other)
-  if directory.lowest_suitable(codes, position) is some(code) {
-    free_code_leaves_clashes_alone(directory, codes, position, code, one, other)
+  if directory.lowest_free_code(codes, position) is some(code) {
+    free_code_leaves_flagged_pairs_alone(directory, codes, position, code, one, other)
   }
 }
