@@ -115,19 +115,20 @@ pub fn Directory.flagged_pairs(self) -> List<Pair> {
         == (pair.first < min(first, pair.second) and @are_flagged(@codes, pair.first, pair.second))
     }
 
-    partner = @partners.get(first)
+    exempt = @exempt_for(first)
     if @index.site_of(first) is some(site) {
-      add_later_pairs(edit pairs, first, partner, @clashing_at(code, site))
+      add_later_pairs(edit pairs, first, exempt, @clashing_at(code, site))
     } else {
-      add_later_pairs(edit pairs, first, partner, @clashing_with(code))  // This saves a copy.
+      add_later_pairs(edit pairs, first, exempt, @clashing_with(code))  // This saves a copy.
     }
   }
 
   pairs
 }
 
-// Pairs a channel with each of the `flagged` ones that come after it, apart from its partner.
-fn add_later_pairs(edit pairs: List<Pair>, first: Size, partner: Size?, flagged: [Size]) {
+// Pairs a channel with each of the `flagged` ones that come after it, unless they're exempt.
+fn add_later_pairs(edit pairs: List<Pair>, first: Size, exempt: Exempt, flagged: [Size]) {
+  proved require exempt.channel == first
   proved require is_rising(flagged) and are_in_order(pairs)
   proved require every pair in pairs { pair.first < first }
 
@@ -137,7 +138,7 @@ fn add_later_pairs(edit pairs: List<Pair>, first: Size, partner: Size?, flagged:
       == ((old pairs).has(pair)
         or (pair.first == first
           and first < pair.second
-          and pair.second != partner
+          and not exempt.has(pair.second)
           and flagged.has(pair.second)))
   }
 
@@ -148,7 +149,8 @@ fn add_later_pairs(edit pairs: List<Pair>, first: Size, partner: Size?, flagged:
       pair.first < first or (pair.first == first and at > 0 and pair.second <= later[at - 1])
     }
 
-    if second != partner { pairs.push(Pair { first, second }) }
+    // This is all of `exempt.has` that a later channel needs, and the rest would slow the loop.
+    if second != exempt.partner { pairs.push(Pair { first, second }) }
   }
 }
 

@@ -26,7 +26,7 @@ pub spec fn Directory.is_free_for(self, codes: [Code], position: Size, code: Cod
 pub fn Directory.free_codes_at(self, site: Site?) -> CodeSet {
   claim every code: Code { result.has(code) == @is_free_at(site, code) }
 
-  @free_codes(site, none)
+  @taken_at(site, @exempt_for_proposed()).complement()
 }
 
 // Returns the codes with which the channel at this position, and any partner, would be flagged with
@@ -56,57 +56,40 @@ pub fn Directory.free_codes_for(self, position: Int) -> CodeSet fails NoSuchChan
         }
       }
     }
-  }
-
-  if not 0 <= position < @codes.size { fail NoSuchChannel { position } }
-
-  prove every code: Code {
-    every pair: Pair {
-      if @is_free_for(@codes, position, code)
-          and @are_flagged(@recoded(@codes, position, code), pair.first, pair.second) {
-        @are_flagged(@codes, pair.first, pair.second)
-      }
-    }
   } by {
     free_code_leaves_flagged_pairs_alone(self, @codes, position, code, pair.first, pair.second)
   }
 
+  if not 0 <= position < @codes.size { fail NoSuchChannel { position } }
   @free_codes_with_partner(position)
 }
 
-// A code that suits just one of two partners would get the other flagged.
+// A code that's taken at either partner's site is free for neither.
 fn Directory.free_codes_with_partner(self, position: Size) -> CodeSet {
   proved require position < @codes.size
 
   claim every code: Code { result.has(code) == @is_free_for(@codes, position, code) }
 
-  free = @free_codes(@index.site_of(position), position)
-  partner = @partners.get(position) else return free
-  free.intersection(@free_codes(@index.site_of(partner), position))
+  exempt = @exempt_for(position)
+  taken = @taken_at(@index.site_of(position), exempt)
+  partner = exempt.partner else return taken.complement()
+  taken.union(@taken_at(@index.site_of(partner), exempt)).complement()
 }
 
-// The `ignored` channel and its partner don't count.
-fn Directory.free_codes(self, site: Site?, ignored: Size?) -> CodeSet {
-  claim every code: Code { result.has(code) != @is_taken(code, site, ignored) }
+fn Directory.taken_at(self, site: Site?, exempt: Exempt) -> CodeSet {
+  claim every code: Code { result.has(code) == @is_taken_at(site, code, exempt) }
 
-  taken = if site is some(known) { @taken_near(known, ignored) } else { @taken_anywhere(ignored) }
-  taken.complement()
-}
-
-fn Directory.taken_near(self, site: Site, ignored: Size?) -> CodeSet {
-  claim every code: Code { result.has(code) == @is_taken(code, site, ignored) }
-
+  known = site else return @taken_anywhere(exempt)
   var taken = CodeSet()
-  for position in @index.candidates(site, @codes.size) {
+  for position in @index.candidates(known, @codes.size) {
     invariant every code: Code {
-      if taken.has(code) { @is_taken(code, site, ignored) }
+      if taken.has(code) { @is_taken_at(known, code, exempt) }
     }
 
     invariant every other in _rest.remaining() { other < @codes.size }
     invariant every other in 0..@codes.size {
       every code: Code {
-        if not @is_same_or_partner(ignored, other)
-            and @would_be_flagged(@codes, code, site, other) {
+        if not exempt.has(other) and @would_be_flagged(@codes, code, known, other) {
           taken.has(code) or _rest.remaining().has(other)
         }
       }
@@ -114,9 +97,7 @@ fn Directory.taken_near(self, site: Site, ignored: Size?) -> CodeSet {
 
     clashing = @codes[position].aliases()
     takes_more = taken.union(clashing) != taken
-    if takes_more
-        and @index.is_neighbor(position, site)
-        and not @is_same_or_partner(ignored, position) {
+    if takes_more and @index.is_neighbor(position, known) and not exempt.has(position) {
       taken = taken.union(clashing)
       if taken.complement().is_empty() { return taken }
     }
@@ -126,33 +107,24 @@ fn Directory.taken_near(self, site: Site, ignored: Size?) -> CodeSet {
 }
 
 // With no site, every channel is a neighbor, so it's quicker to go by the codes.
-fn Directory.taken_anywhere(self, ignored: Size?) -> CodeSet {
-  claim every code: Code { result.has(code) == @is_taken(code, none, ignored) }
+fn Directory.taken_anywhere(self, exempt: Exempt) -> CodeSet {
+  claim every code: Code { result.has(code) == @is_taken_at(none, code, exempt) }
 
-  partner = if ignored is some(position) { @partners.get(position) } else { none }
   var taken = CodeSet()
   for at, code in Code.all {
     invariant every other: Code {
-      taken.has(other) == (Int(other) < at and @is_taken(other, none, ignored))
+      taken.has(other) == (Int(other) < at and @is_taken_at(none, other, exempt))
     }
 
-    if @is_used_by_another(code, ignored, partner) { taken.add(code) }
+    if @clashing_with(code).any(position => not exempt.has(position)) { taken.add(code) }
   }
 
   taken
 }
 
-fn Directory.is_used_by_another(self, code: Code, ignored: Size?, partner: Size?) -> Bool {
-  proved require partner == if ignored is some(position) { @partner(position) } else { none }
-
-  claim result == @is_taken(code, none, ignored)
-
-  @clashing_with(code).any(position => position != ignored and position != partner)
-}
-
-// Says whether a channel with this code and site would be flagged with one that isn't `ignored`.
-spec fn Directory.is_taken(self, code: Code, site: Site?, ignored: Size?) -> Bool {
+// A code is taken at a site if a channel there would be flagged with one that isn't exempt.
+spec fn Directory.is_taken_at(self, site: Site?, code: Code, exempt: Exempt) -> Bool {
   any other in 0..@codes.size {
-    not @is_same_or_partner(ignored, other) and @would_be_flagged(@codes, code, site, other)
+    not exempt.has(other) and @would_be_flagged(@codes, code, site, other)
   }
 }

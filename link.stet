@@ -68,11 +68,19 @@ pub fn Directory.partner_of(self, position: Int) -> Size? fails NoSuchChannel {
   @partners.get(position)
 }
 
-// Says whether `position` is this channel or its partner. A proposed channel is none, and has
-// neither.
-fn Directory.is_same_or_partner(self, channel: Size?, position: Size) -> Bool {
-  channel is some(known) and (position == known or @partners.get(known) == position)
+// The channels that never count against a given one, which are itself and its partner. Each search
+// for flags or taken codes leaves these out.
+type Exempt { channel: Size, partner: Size? }
+
+// This is inline because flagging calls it for every channel.
+inline fn Directory.exempt_for(self, position: Size) -> Exempt {
+  Exempt { channel: position, partner: @partners.get(position) }
 }
+
+// A proposed channel would come last and have no link, so every channel counts against it.
+fn Directory.exempt_for_proposed(self) -> Exempt { Exempt { channel: @codes.size, partner: none } }
+
+fn Exempt.has(self, position: Size) -> Bool { position == @channel or position == @partner }
 
 // A channel's partner, for claims to name. It's none for a position that doesn't exist.
 pub spec fn Directory.partner(self, position: Size) -> Size? { @partners.get(position) }

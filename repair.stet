@@ -214,12 +214,15 @@ fn Directory.needs_new_code(self, position: Size) -> Bool {
   claim result == @is_flagged_with_earlier(@codes, position)
 
   code = @codes[position]
-  partner = @partners.get(position)
-  site = @index.site_of(position)
-    else return @clashing_with(code).first_where(other => other != partner) != position
-  candidates = @index.candidates(site, @codes.size)
-  candidates.any(
-    other => other < position and @is_flagged_with(other, code, site) and other != partner
+  exempt = @exempt_for(position)
+  site = @index.site_of(position) else {
+    // Every channel is a neighbor, and the list rises, so only the first that counts is needed.
+    lowest = @clashing_with(code).first_where(other => not exempt.has(other)) else return false
+    return lowest < position
+  }
+
+  @index.candidates(site, @codes.size).any(
+    other => other < position and @is_flagged_with(other, code, site) and not exempt.has(other)
   )
 }
 
