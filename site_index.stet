@@ -16,12 +16,12 @@ type SiteIndex {
   claim @filed_end <= @sites.size and 0 <= @waiting_count <= @sites.size
   claim every position in @siteless { position < @sites.size }
   claim every position: Size {
-    if lists(@forest.nodes, position) { position < @sites.size }
+    if is_in_a_leaf(@forest.nodes, position) { position < @sites.size }
   }
   claim every position, entry in @sites {
     position >= @filed_end
       or if entry is some(site) {
-        holds(@forest.nodes, position, site.bounds())
+        covers(@forest.nodes, position, site.bounds())
       } else {
         @siteless.has(position)
       }
@@ -103,7 +103,7 @@ fn SiteIndex.candidates(self, site: Site, channel_count: Size) -> Candidates {
   prove every position: Size {
     if found_in(@forest.nodes, site.bounds()).has(position) { position < @sites.size }
   } by {
-    search_finds_only_listed(@forest.nodes, site.bounds(), position)
+    search_finds_only_what_is_in_a_leaf(@forest.nodes, site.bounds(), position)
   }
 
   prove every position in 0..@filed_end {
@@ -121,7 +121,7 @@ fn SiteIndex.candidates(self, site: Site, channel_count: Size) -> Candidates {
   }
 
   Candidates {
-    listed: @siteless,
+    batch: @siteless,
     nodes: @forest.nodes,
     bounds: site.bounds(),
     unfiled_start: @filed_end,
@@ -130,9 +130,13 @@ fn SiteIndex.candidates(self, site: Site, channel_count: Size) -> Candidates {
 }
 
 // This searches only as far as it's read, since a repair can often stop early in a crowd. It gives
-// the `listed` positions, then those in the leaves whose boxes meet `bounds`, and then the unfiled.
+// positions in batches: first the channels with no site, and then each leaf whose box meets
+// `bounds`. The unfiled positions come last.
 type Candidates {
-  listed: [Size],
+  // What's left of the current batch. Both kinds share this field, since a second one would need a
+  // test for every candidate, and slow each search.
+  batch: [Size],
+  // The nodes that the search has yet to reach.
   nodes: [Node],
   bounds: Bounds,
   unfiled_start: Size,
@@ -148,19 +152,19 @@ Candidates is Iterator {
       (old self).remaining().is_empty()
     }
 
-    while @listed.is_empty() and @nodes.last() is some(node) {
+    while @batch.is_empty() and @nodes.last() is some(node) {
       decreases @nodes.size
 
       if node.bounds.meets(@bounds) {
-        @listed = node.positions
+        @batch = node.positions
         @nodes = @nodes[..@nodes.size - 1]
       } else {
         @nodes = @nodes[..node.start]
       }
     }
 
-    if @listed.first() is some(position) {
-      @listed = @listed[1..]
+    if @batch.first() is some(position) {
+      @batch = @batch[1..]
       return position
     }
 
@@ -171,5 +175,5 @@ Candidates is Iterator {
 }
 
 spec fn Candidates.remaining(self) -> [Size] {
-  @listed + found_in(@nodes, @bounds) + range_list(@unfiled_start, @unfiled_end)
+  @batch + found_in(@nodes, @bounds) + range_list(@unfiled_start, @unfiled_end)
 }

@@ -21,20 +21,22 @@ type Entry { position: Size, bounds: Bounds }
 fn Forest.take_small_trees(edit self) -> List<Size> {
   claim every position: Size {
     every bounds: Bounds {
-      if holds(old @nodes, position, bounds) {
-        holds(@nodes, position, bounds) or result.has(position)
+      if covers(old @nodes, position, bounds) {
+        covers(@nodes, position, bounds) or result.has(position)
       }
     }
   }
 
   claim every position: Size {
-    if lists(@nodes, position) or result.has(position) { lists(old @nodes, position) }
+    if is_in_a_leaf(@nodes, position) or result.has(position) { is_in_a_leaf(old @nodes, position) }
   }
 
-  var positions = List<Size>(), start = @nodes.size, merged_size = 1
-  while start > 0 and @tree_size(start) == merged_size {
+  // The new leaf is one node. Merging two trees of n nodes gives one of 2n + 1, counting its root,
+  // so the trees to take have 1, 3, 7 and so on, up to the first of those sizes that's missing.
+  var positions = List<Size>(), start = @nodes.size, merged_node_count = 1
+  while start > 0 and @node_count(start) == merged_node_count {
     start = @nodes[start - 1].start
-    merged_size = 2 * merged_size + 1
+    merged_node_count = 2 * merged_node_count + 1
   }
 
   for node in @nodes[start..] { positions.extend(node.positions) }
@@ -43,7 +45,7 @@ fn Forest.take_small_trees(edit self) -> List<Size> {
 }
 
 // Returns how many nodes are in the tree that stops at `end`.
-fn Forest.tree_size(self, end: Size) -> Int {
+fn Forest.node_count(self, end: Size) -> Int {
   require 0 < end <= @nodes.size
 
   end - @nodes[end - 1].start
@@ -87,7 +89,7 @@ fn Forest.join_equal_trees(edit self) {
     decreases @nodes[@nodes.size - 1].start
 
     right = @nodes[@nodes.size - 1]
-    if right.start == 0 or @tree_size(right.start) != @tree_size(@nodes.size) { return }
+    if right.start == 0 or @node_count(right.start) != @node_count(@nodes.size) { return }
 
     left = @nodes[right.start - 1]
     @nodes.push(Node { bounds: left.bounds.joined(right.bounds), start: left.start })
@@ -153,28 +155,31 @@ spec fn are_nested(nodes: [Node]) -> Bool {
   }
 }
 
-spec fn lists(nodes: [Node], position: Size) -> Bool {
+// A search can only find such a position, whatever the leaf's box.
+spec fn is_in_a_leaf(nodes: [Node], position: Size) -> Bool {
   any node in nodes { node.positions.has(position) }
 }
 
-// Says whether the position is in a leaf whose box contains `bounds`.
-spec fn holds(nodes: [Node], position: Size, bounds: Bounds) -> Bool {
+// Says whether the box of a leaf that has the position contains `bounds`. If so, no search that
+// meets `bounds` can miss the position.
+spec fn covers(nodes: [Node], position: Size, bounds: Bounds) -> Bool {
   any node in nodes {
     node.positions.has(position) and node.bounds.contains(bounds)
   }
 }
 
-// Says whether the forest holds these entries and all that it did before, and nothing else.
+// Says whether the forest covers these entries and all that it did before, and has no other
+// position in a leaf.
 spec fn Forest.has_added(self, before: Forest, entries: [Entry]) -> Bool {
-  (every entry in entries { holds(@nodes, entry.position, entry.bounds) })
+  (every entry in entries { covers(@nodes, entry.position, entry.bounds) })
     and (every position: Size {
       every bounds: Bounds {
-        if holds(before.nodes, position, bounds) { holds(@nodes, position, bounds) }
+        if covers(before.nodes, position, bounds) { covers(@nodes, position, bounds) }
       }
     })
     and every position: Size {
-      if lists(@nodes, position) {
-        lists(before.nodes, position) or any entry in entries { entry.position == position }
+      if is_in_a_leaf(@nodes, position) {
+        is_in_a_leaf(before.nodes, position) or any entry in entries { entry.position == position }
       }
     }
 }
