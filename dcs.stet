@@ -22,5 +22,6 @@ part group
 part link
 part flag
 part free_code
+part standing
 part repair
 part proofs/code_set, proofs/site_tree, proofs/free_code, proofs/repair

@@ -41,11 +41,11 @@ pub fn Directory.repair(edit self) -> Repair {
   spec before = self
   spec var passes: Size = 0
   loop {
-    invariant @are_true(standings) and passes + unsettled_count(standings) <= @codes.size
+    invariant @has_standings(standings) and passes + unsettled_count(standings) <= @codes.size
     invariant @codes == before.codes_after_passes(passes)
     decreases unsettled_count(standings)
 
-    proof turns_are_followed(before, self, @codes, @codes.size)
+    proof same_channels_give_same_turns(before, self, @codes, @codes.size)
     if not @make_pass(edit standings) { break }
     spec passes += 1
   }
@@ -71,16 +71,12 @@ pub fn Directory.repair(edit self) -> Repair {
   Repair { changes: changes_between(old_codes, @codes), stuck }
 }
 
-// What a repair knows of a channel. One that's `settled` is flagged with no earlier channel, and
-// stays so. One that's `stuck` is `due` another turn once a code changes near it or its partner.
-type Standing = due | settled | stuck
-
 // Says whether any code changed. There can be a pass for every change, so it skips the channels
 // whose turns are known to change nothing.
 fn Directory.make_pass(edit self, edit standings: List<Standing>) -> Bool {
-  proved require @are_true(standings)
+  proved require @has_standings(standings)
 
-  claim @has_channels_of(old self) and @are_true(standings)
+  claim @has_channels_of(old self) and @has_standings(standings)
   claim @codes == (old self).codes_after_turns(old @codes, @codes.size)
   claim if result {
     unsettled_count(standings) < unsettled_count(old standings)
@@ -106,7 +102,7 @@ fn Directory.make_pass(edit self, edit standings: List<Standing>) -> Bool {
     proof skipped_turns_change_nothing(before, self, standings, next, position)
     if position == standings.size { return has_changed }
 
-    proof turn_is_followed(before, self, @codes, position)
+    proof same_channels_give_same_turn(before, self, @codes, position)
     if @take_turn(position, edit standings) { has_changed = true }
     next = position + 1
   }
@@ -114,9 +110,11 @@ fn Directory.make_pass(edit self, edit standings: List<Standing>) -> Bool {
 
 // Says whether the channel was recoded.
 fn Directory.take_turn(edit self, position: Size, edit standings: List<Standing>) -> Bool {
-  proved require @are_true(standings) and position < standings.size and standings[position] is :due
+  proved require @has_standings(standings)
+    and position < standings.size
+    and standings[position] is :due
 
-  claim @has_channels_of(old self) and @are_true(standings)
+  claim @has_channels_of(old self) and @has_standings(standings)
   claim @codes == (old self).codes_after_turn(old @codes, position)
   claim unsettled_count(standings) <= unsettled_count(old standings)
   claim if result {
@@ -144,54 +142,11 @@ fn Directory.take_turn(edit self, position: Size, edit standings: List<Standing>
   @reconsider_near(position, edit standings)
   if @partners.get(position) is some(partner) { @reconsider_near(partner, edit standings) }
 
-  prove every other in 0..standings.size { @is_true(other, standings[other]) } by {
-    standing_stays_true(before, self, position, new_code, other, standings[other])
+  prove every other in 0..standings.size { @has_standing(other, standings[other]) } by {
+    standing_is_kept(before, self, position, new_code, other, standings[other])
   }
 
   true
-}
-
-// A change of code can remove a neighbor's flag, or free a code for that neighbor and its partner.
-fn Directory.reconsider_near(self, changed: Size, edit standings: List<Standing>) {
-  proved require standings.size == @codes.size
-
-  claim are_reconsidered(standings, old standings)
-  claim every position, standing in standings {
-    if @is_near(changed, position) { standing is not :stuck }
-  }
-
-  site = @index.site_of(changed) else {
-    for position in 0..standings.size {
-      invariant are_reconsidered(standings, old standings)
-      invariant every done in 0..position { standings[done] is not :stuck }
-
-      reconsider(edit standings, position)
-    }
-
-    return
-  }
-
-  for position in @index.candidates(site, @codes.size) {
-    invariant are_reconsidered(standings, old standings)
-    invariant every other in _rest.remaining() { other < @codes.size }
-    invariant every other in 0..@codes.size {
-      if are_neighbors(site, @site(other)) and not _rest.remaining().has(other) {
-        standings[other] is not :stuck and standings[@partner(other) else other] is not :stuck
-      }
-    }
-
-    if not @index.is_neighbor(position, site) { continue }
-    reconsider(edit standings, position)
-    if @partners.get(position) is some(partner) { reconsider(edit standings, partner) }
-  }
-}
-
-fn reconsider(edit standings: List<Standing>, position: Size) {
-  require position < standings.size
-
-  claim are_reconsidered(standings, old standings) and standings[position] is not :stuck
-
-  if standings[position] is :stuck { standings[position] = :due }
 }
 
 fn changes_between(before: [Code], after: [Code]) -> List<Change> {
@@ -247,7 +202,7 @@ pub proof fn a_second_repair_changes_nothing(repaired: Directory, passes: Size) 
       Standing.settled
     })
 
-  prove every position, standing in standings { repaired.is_true(position, standing) }
+  prove every position, standing in standings { repaired.has_standing(position, standing) }
 
   skipped_turns_change_nothing(repaired, repaired, standings, 0, repaired.codes.size)
 }

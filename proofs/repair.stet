@@ -23,44 +23,15 @@ spec fn Directory.has_channels_of(self, other: Directory) -> Bool {
   @codes.size == other.codes.size and @has_sites_of(other) and @has_links_of(other)
 }
 
-spec fn Directory.are_true(self, standings: [Standing]) -> Bool {
-  standings.size == @codes.size
-    and every position, standing in standings { @is_true(position, standing) }
-}
-
-spec fn Directory.is_true(self, position: Size, standing: Standing) -> Bool {
-  require position < @codes.size
-
-  match standing {
-    :due => true
-    :settled => not @is_flagged_with_earlier(@codes, position)
-    :stuck => @is_flagged_with_earlier(@codes, position)
-      and every code: Code { not @is_free_for(@codes, position, code) }
-  }
-}
-
-// Each change settles a channel for good, which is why a repair ends.
-spec fn unsettled_count(standings: [Standing]) -> Int {
-  standings.count(standing => standing is not :settled)
-}
-
-// Says whether the only difference is that some stuck channels are now due.
-spec fn are_reconsidered(now: [Standing], before: [Standing]) -> Bool {
-  now.size == before.size
-    and unsettled_count(now) == unsettled_count(before)
-    and every position, standing in now {
-      standing == before[position] or (standing is :due and before[position] is :stuck)
-    }
-}
-
-// Says whether the changed channel's site is a neighbor of this channel's, or of its partner's.
-spec fn Directory.is_near(self, changed: Size, position: Size) -> Bool {
-  are_neighbors(@site(changed), @site(position))
-    or are_neighbors(@site(changed), @site(@partner(position) else position))
-}
-
-// What a directory says of some codes doesn't depend on the codes that it has.
-proof fn rules_agree(before: Directory, now: Directory, codes: [Code], position: Size) {
+// The next three lemmas are one idea, for a channel, a turn and a run of turns. What a directory
+// says of some codes depends on its sites and links, and not on the codes that it has. So a claim
+// can go on describing a repair by the directory that it began with.
+proof fn same_channels_give_same_flags_and_free_codes(
+  before: Directory,
+  now: Directory,
+  codes: [Code],
+  position: Size,
+) {
   require now.has_channels_of(before) and position < codes.size == before.codes.size
 
   claim now.is_flagged_with_earlier(codes, position)
@@ -70,22 +41,32 @@ proof fn rules_agree(before: Directory, now: Directory, codes: [Code], position:
   }
 }
 
-proof fn turn_is_followed(before: Directory, now: Directory, codes: [Code], position: Size) {
+proof fn same_channels_give_same_turn(
+  before: Directory,
+  now: Directory,
+  codes: [Code],
+  position: Size,
+) {
   require now.has_channels_of(before) and position < codes.size == before.codes.size
 
   claim now.codes_after_turn(codes, position) == before.codes_after_turn(codes, position)
 
-  rules_agree(before, now, codes, position)
+  same_channels_give_same_flags_and_free_codes(before, now, codes, position)
 }
 
-proof fn turns_are_followed(before: Directory, now: Directory, start: [Code], turns: Size) {
+proof fn same_channels_give_same_turns(
+  before: Directory,
+  now: Directory,
+  start: [Code],
+  turns: Size,
+) {
   require now.has_channels_of(before) and turns <= start.size == before.codes.size
 
   claim now.codes_after_turns(start, turns) == before.codes_after_turns(start, turns)
 
   if turns == 0 { return }
-  turns_are_followed(before, now, start, turns - 1)
-  turn_is_followed(before, now, before.codes_after_turns(start, turns - 1), turns - 1)
+  same_channels_give_same_turns(before, now, start, turns - 1)
+  same_channels_give_same_turn(before, now, before.codes_after_turns(start, turns - 1), turns - 1)
 }
 
 proof fn skipped_turns_change_nothing(
@@ -95,7 +76,9 @@ proof fn skipped_turns_change_nothing(
   start: Size,
   end: Size,
 ) {
-  require now.has_channels_of(before) and now.are_true(standings) and start <= end <= standings.size
+  require now.has_channels_of(before)
+    and now.has_standings(standings)
+    and start <= end <= standings.size
   require now.codes == before.codes_after_turns(before.codes, start)
   require every skipped in start..end { standings[skipped] is not :due }
 
@@ -103,12 +86,12 @@ proof fn skipped_turns_change_nothing(
 
   if end == start { return }
   skipped_turns_change_nothing(before, now, standings, start, end - 1)
-  turn_is_followed(before, now, now.codes, end - 1)
+  same_channels_give_same_turn(before, now, now.codes, end - 1)
 }
 
 // After a channel takes a free code, it's settled, and so is any other that was. One that was stuck
 // still is, unless the change was near it.
-proof fn standing_stays_true(
+proof fn standing_is_kept(
   before: Directory,
   now: Directory,
   changed: Size,
@@ -119,15 +102,15 @@ proof fn standing_stays_true(
   require now.has_channels_of(before) and changed < now.codes.size and position < now.codes.size
   require before.is_free_for(before.codes, changed, code)
   require now.codes == before.recoded(before.codes, changed, code)
-  require before.is_true(position, standing) or (position == changed and standing is :settled)
+  require before.has_standing(position, standing) or (position == changed and standing is :settled)
   require if standing is :stuck {
-    not now.is_near(changed, position)
-      and not now.is_near(now.partner(changed) else changed, position)
+    not now.is_near_channel_or_partner(changed, position)
+      and not now.is_near_channel_or_partner(now.partner(changed) else changed, position)
   }
 
-  claim now.is_true(position, standing)
+  claim now.has_standing(position, standing)
 
-  rules_agree(before, now, now.codes, position)
+  same_channels_give_same_flags_and_free_codes(before, now, now.codes, position)
   if standing is :settled {
     prove every other in 0..position { not before.are_flagged(now.codes, position, other) } by {
       free_code_leaves_flagged_pairs_alone(before, before.codes, changed, code, position, other)
