@@ -34,41 +34,31 @@ pub fn Directory.repair(edit self) -> Repair {
           change.position != pair.first and change.position != pair.second
         }
     }
+  } by {
+    repair_leaves_flagged_pairs_alone(old self, self, pair.first, pair.second)
   }
 
   old_codes = copy @codes
+  standings = @make_passes()
+  Repair { changes: changes_between(old_codes, @codes), stuck: stuck_positions(standings) }
+}
+
+// Makes passes until one changes nothing, and returns each channel's standing then.
+fn Directory.make_passes(edit self) -> List<Standing> {
+  claim @has_channels_of(old self) and @has_standings(result) and not result.has(:due)
+  claim any passes in 0..=@codes.size { @codes == (old self).codes_after_passes(passes) }
+
   var standings = List.filled(@codes.size, Standing.due)
-  spec before = self
   spec var passes: Size = 0
   loop {
     invariant @has_standings(standings) and passes + unsettled_count(standings) <= @codes.size
-    invariant @codes == before.codes_after_passes(passes)
+    invariant @codes == (old self).codes_after_passes(passes)
     decreases unsettled_count(standings)
 
-    proof same_channels_give_same_turns(before, self, @codes, @codes.size)
-    if not @make_pass(edit standings) { break }
+    proof same_channels_give_same_turns(old self, self, @codes, @codes.size)
+    if not @make_pass(edit standings) { return standings }
     spec passes += 1
   }
-
-  prove every pair: Pair {
-    if @are_flagged(@codes, pair.first, pair.second) {
-      before.are_flagged(before.codes, pair.first, pair.second)
-        and @codes[pair.first] == before.codes[pair.first]
-        and @codes[pair.second] == before.codes[pair.second]
-    }
-  } by {
-    passes_leave_flagged_pairs_alone(before, passes, pair.first, pair.second)
-  }
-
-  var stuck = List<Size>()
-  for position, standing in standings {
-    invariant is_rising(stuck) and every done in stuck { done < position }
-    invariant every done in 0..position { stuck.has(done) == (standings[done] is :stuck) }
-
-    if standing is :stuck { stuck.push(position) }
-  }
-
-  Repair { changes: changes_between(old_codes, @codes), stuck }
 }
 
 // Says whether any code changed. There can be a pass for every change, so it skips the channels
@@ -125,8 +115,6 @@ fn Directory.take_turn(edit self, position: Size, edit standings: List<Standing>
       and every other in 0..position { standings[other] == (old standings)[other] }
   }
 
-  spec before = self
-  proof lowest_free_code_is_lowest(self, @codes, position)
   if not @needs_new_code(position) {
     standings[position] = :settled
     return false
@@ -137,30 +125,8 @@ fn Directory.take_turn(edit self, position: Size, edit standings: List<Standing>
     return false
   }
 
-  @set_code(position, new_code)
-  standings[position] = :settled
-  @reconsider_near(position, edit standings)
-  if @partners.get(position) is some(partner) { @reconsider_near(partner, edit standings) }
-
-  prove every other in 0..standings.size { @has_standing(other, standings[other]) } by {
-    standing_is_kept(before, self, position, new_code, other, standings[other])
-  }
-
+  @settle_with(position, new_code, edit standings)
   true
-}
-
-fn changes_between(before: [Code], after: [Code]) -> List<Change> {
-  proved require before.size == after.size
-
-  claim lists_changes(result, before, after)
-
-  var changes = List<Change>()
-  for position, new_code in after {
-    old_code = before[position]
-    if new_code != old_code { changes.push(Change { position, old_code, new_code }) }
-  }
-
-  changes
 }
 
 fn Directory.needs_new_code(self, position: Size) -> Bool {
@@ -179,6 +145,53 @@ fn Directory.needs_new_code(self, position: Size) -> Bool {
   @index.candidates(site, @codes.size).any(
     other => other < position and @is_flagged_with(other, code, site) and not exempt.has(other)
   )
+}
+
+// Gives a channel and its partner a free code. The stuck channels near either are due another turn.
+fn Directory.settle_with(edit self, position: Size, code: Code, edit standings: List<Standing>) {
+  proved require @has_standings(standings) and position < standings.size
+  proved require standings[position] is :due and @is_free_for(@codes, position, code)
+
+  claim @has_channels_of(old self) and @codes == (old self).recoded(old @codes, position, code)
+  claim standings.size == @codes.size
+    and unsettled_count(standings) < unsettled_count(old standings)
+  claim every other in 0..standings.size { @has_standing(other, standings[other]) } by {
+    standing_is_kept(old self, self, position, code, other, standings[other])
+  }
+
+  @set_code(position, code)
+  standings[position] = :settled
+  @reconsider_near(position, edit standings)
+  if @partners.get(position) is some(partner) { @reconsider_near(partner, edit standings) }
+}
+
+fn stuck_positions(standings: [Standing]) -> List<Size> {
+  claim is_rising(result) and every position in result { position < standings.size }
+  claim every position, standing in standings { result.has(position) == (standing is :stuck) }
+
+  var stuck = List<Size>()
+  for position, standing in standings {
+    invariant is_rising(stuck) and every done in stuck { done < position }
+    invariant every done in 0..position { stuck.has(done) == (standings[done] is :stuck) }
+
+    if standing is :stuck { stuck.push(position) }
+  }
+
+  stuck
+}
+
+fn changes_between(before: [Code], after: [Code]) -> List<Change> {
+  proved require before.size == after.size
+
+  claim lists_changes(result, before, after)
+
+  var changes = List<Change>()
+  for position, new_code in after {
+    old_code = before[position]
+    if new_code != old_code { changes.push(Change { position, old_code, new_code }) }
+  }
+
+  changes
 }
 
 // A repair leaves no stuck channel with a free code, and from there no pass changes anything.

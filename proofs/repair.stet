@@ -5,6 +5,8 @@ part of dcs
 proof fn lowest_free_code_is_lowest(directory: Directory, codes: [Code], position: Size) {
   require position < codes.size == directory.codes.size
 
+  about directory.lowest_free_code(codes, position)
+
   claim if directory.lowest_free_code(codes, position) is some(lowest) {
     directory.is_free_for(codes, position, lowest) and every code: Code {
       if directory.is_free_for(codes, position, code) {
@@ -155,6 +157,32 @@ proof fn far_changes_have_no_bearing(
   }
 
   prove after[position] == codes[position]
+}
+
+// Two channels that are flagged after a repair have the codes that they began with.
+proof fn repair_leaves_flagged_pairs_alone(
+  before: Directory,
+  now: Directory,
+  one: Size,
+  other: Size,
+) {
+  require now.has_channels_of(before)
+  require any passes in 0..=now.codes.size { now.codes == before.codes_after_passes(passes) }
+
+  claim if now.are_flagged(now.codes, one, other) {
+    before.are_flagged(before.codes, one, other)
+      and now.codes[one] == before.codes[one]
+      and now.codes[other] == before.codes[other]
+  }
+
+  prove every passes in 0..=now.codes.size {
+    if now.codes == before.codes_after_passes(passes)
+        and before.are_flagged(now.codes, one, other) {
+      now.codes[one] == before.codes[one] and now.codes[other] == before.codes[other]
+    }
+  } by {
+    passes_leave_flagged_pairs_alone(before, passes, one, other)
+  }
 }
 
 // Two channels that are flagged after some passes have the codes that they began with.
