@@ -37,8 +37,6 @@ pub proof fn being_flagged_is_symmetric(
   other: Size,
 ) {
   claim directory.are_flagged(codes, one, other) == directory.are_flagged(codes, other, one)
-
-  being_neighbors_is_symmetric(directory.site(one), directory.site(other))
 }
 
 // Returns the positions of the channels that a channel with this code and no site would be flagged

@@ -171,9 +171,6 @@ fn stuck_positions(standings: [Standing]) -> List<Size> {
 
   var stuck = List<Size>()
   for position, standing in standings {
-    invariant is_rising(stuck) and every done in stuck { done < position }
-    invariant every done in 0..position { stuck.has(done) == (standings[done] is :stuck) }
-
     if standing is :stuck { stuck.push(position) }
   }
 
@@ -215,6 +212,7 @@ pub proof fn a_second_repair_changes_nothing(repaired: Directory, passes: Size) 
       Standing.settled
     })
 
+  // Every channel is settled or stuck, so a pass would skip them all.
   prove every position, standing in standings { repaired.has_standing(position, standing) }
 
   skipped_turns_change_nothing(repaired, repaired, standings, 0, repaired.codes.size)

@@ -49,9 +49,7 @@ fn SiteIndex.file_waiting(edit self) {
   claim identical(@sites, old @sites)
 
   var positions = @forest.take_small_trees()
-  spec taken = positions
   for position in @filed_end..@sites.size {
-    invariant every other in taken { positions.has(other) }
     invariant every other in old @siteless { @siteless.has(other) }
     invariant every other in @filed_end..position {
       if @sites[other] is none { @siteless.has(other) } else { positions.has(other) }

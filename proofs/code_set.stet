@@ -16,7 +16,6 @@ proof fn each_bit_counts_one_code(set: CodeSet) {
   counts_its_bits(set.mask)
   counts_the_codes_below(set, 104)
   prove every bit in 104..128 { not has_bit128(set.mask, bit) }
-  prove range_list(104, 128).count(bit => has_bit128(set.mask, bit)) == 0
 }
 
 proof fn counts_its_bits(mask: U128) {

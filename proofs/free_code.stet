@@ -19,6 +19,4 @@ proof fn free_code_leaves_flagged_pairs_alone(
       and directory.are_flagged(after, one, other) {
     after[one] == codes[one] and after[other] == codes[other]
   }
-
-  being_neighbors_is_symmetric(directory.site(one), directory.site(other))
 }
